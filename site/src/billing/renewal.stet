@@ -86,6 +86,10 @@ pub fn Renewal.is_settled(self) -> Bool { @standing() is :paid | :canceled }
 
 pub fn Renewal.grace_left(self) -> Int { @grace_days - @grace_spent.size }
 
+pub fn Renewal.is_last_day_of_grace(self, today: Day) -> Bool {
+  @grace_left() == 1 and @first_declined_on != today
+}
+
 pub fn Renewal.may_charge(self) -> Bool {
   // A charge is refused only when a rule forbids it.
   claim result

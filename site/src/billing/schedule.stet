@@ -45,12 +45,11 @@ fn occasion_when_due(renewal: Renewal) -> Occasion {
 // A retry that would come too late is brought forward to the last day of grace.
 fn retry_due(renewal: Renewal, wait: Wait, today: Day) -> Occasion? {
   answer = try (try renewal.attempts.last()).answer
-  is_last_day = renewal.grace_left() == 1 and renewal.first_declined_on != today
   match wait {
     :new_card | :no_retries_left => none
     :payday(day) if today >= day => :payday
     :gap(days) if renewal.outages.working_days_since(answer.day, today) >= days => :scheduled
-    :payday(_) | :gap(_) => if is_last_day { :last_chance } else { none }
+    :payday(_) | :gap(_) => if renewal.is_last_day_of_grace(today) { :last_chance } else { none }
   }
 }
 
