@@ -5,11 +5,8 @@ import ../billing/policy { Policy }
 import ../billing/renewal { Attempt, Outcome, Renewal }
 import ../billing/schedule { Occasion, Wait }
 import ../world/processor { Charge, Ledger }
-import ../world/subscriber { Subscriber, max_lookup_days }
+import ../world/subscriber { CardSource, Subscriber, max_lookup_days }
 import ./stage { Stage, stage_for }
-
-// How long the card network takes to pass on the card that replaced an expired one.
-const reissue_days = 2
 
 // An outcome of none is one that the processor didn't report.
 pub type Event =
@@ -17,8 +14,7 @@ pub type Event =
   | looked_up(Outcome?)
   | began_waiting(Wait)
   | reminded(number: Size)
-  | card_reissued
-  | card_added
+  | card_replaced(CardSource)
   | paused
   | canceled
 
@@ -110,20 +106,11 @@ fn Recovery.run_day(edit self, policy: Policy, today: Day) {
 }
 
 fn Recovery.receive_card(edit self, today: Day) {
-  if @renewal.card == 0 and @card_news(today) is some(event) {
-    @renewal.replace_card()
-    @note(today, event)
-  }
-}
-
-fn Recovery.card_news(self, today: Day) -> Event? {
-  declined_on = try @renewal.first_declined_on
-  if @subscriber.luck.trouble == :expired_card(true) and today == declined_on + reissue_days {
-    return :card_reissued
-  }
-
-  habit = try @subscriber.luck.habit
-  if habit.replies_on(@reminders) == today { :card_added } else { none }
+  declined_on = @renewal.first_declined_on else return
+  if @renewal.card > 0 { return }
+  source = @subscriber.luck.new_card(declined_on, @reminders, today) else return
+  @renewal.replace_card()
+  @note(today, :card_replaced(source))
 }
 
 fn Recovery.check_unknown_outcome(edit self, policy: Policy, today: Day) {

@@ -47,12 +47,26 @@ pub data Luck {
   habit: Habit? = none,
 }
 
+// How long the card network takes to pass on the card that replaced an expired one.
+const reissue_days = 2
+
+pub type CardSource = reissued_by_bank | added_by_subscriber
+
+// Says whether a new card turns up today, for someone whose renewal failed on `failed_on`.
+pub fn Luck.new_card(self, failed_on: Day, reminders: [Day], today: Day) -> CardSource? {
+  if @trouble == :expired_card(true) and today == failed_on + reissue_days {
+    return :reissued_by_bank
+  }
+
+  if (try @habit).replies_on(reminders) == today { :added_by_subscriber } else { none }
+}
+
 // This person adds a working card `reply_days` after they've read enough reminders. They don't read
 // one that comes less than `patience` days after the one before.
 pub data Habit { reminders_needed: Size = 1, reply_days: Days = 1, patience: Days = 1 }
 
 // Returns the day on which they add a card, given the days on which reminders were sent.
-pub fn Habit.replies_on(self, reminders: [Day]) -> Day? {
+fn Habit.replies_on(self, reminders: [Day]) -> Day? {
   var read_count = 0
   for i, day in reminders {
     if i > 0 and day - reminders[i - 1] < @patience { continue }

@@ -1,0 +1,39 @@
+import ../world/subscriber { Luck, Subscriber }
+import ../billing/policy { Policy }
+import ./careless
+
+// Lists the harms that the careless biller does to someone who renews on June 10.
+fn harms_to(luck: Luck, outages: Outages = Outages {}) -> List<Text> {
+  ada = Subscriber { id: 0, name: "Ada", renews_on: 10, luck }
+  run = careless.follow(ada, Policy {}, outages)
+  records = Records { charges: run.ledger.charges, grace_spent: run.grace_spent }
+  Harm.all.filter_map(harm => records.find(harm, outages).map(day => "{harm.name} on {day}"))
+}
+
+test "honest retries, and a charge on a new card, do no harm" {
+  expect harms_to(Luck {}) == []
+  expect harms_to(Luck { trouble: :bank_hold(4) }) == []
+  expect harms_to(Luck { trouble: :expired_card(true) }) == []
+}
+
+test "a blind retry is found, whether or not it charged twice" {
+  lost = Luck { first_charge_times_out: true }
+  expect harms_to(lost) == ["retried_blind on 12"]
+  expect harms_to(Luck { ..lost, timeouts_arrive: true })
+    == ["charged_twice on 12", "retried_blind on 12"]
+}
+
+test "a retry of a dead card is found" {
+  expect harms_to(Luck { trouble: :closed_card }) == ["dead_card_retried on 12"]
+}
+
+test "grace that ran during an outage is found" {
+  expect harms_to(Luck { trouble: :short_of_funds(20) }, Outages.between(16, 19))
+    == ["grace_lost on 16"]
+}
+
+test "the careless biller cancels a good card when its retries all fall in an outage" {
+  ada = Subscriber { id: 0, name: "Ada", renews_on: 10 }
+  expect careless.follow(ada, Policy {}, Outages.between(9, 14)).canceled_on == 17
+  expect careless.follow(ada, Policy {}, Outages.between(9, 13)).canceled_on == none
+}
