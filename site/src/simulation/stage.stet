@@ -15,6 +15,8 @@ pub table Stage  | title: Str        | is_open: Bool {
   upcoming       | "Not due yet"     | false
 }
 
+pub const open_stages = Stage.all.filter(it => it.is_open)
+
 // A renewal that's still due when the day ends can only be waiting for the processor.
 pub table stage_for(standing: Standing, is_late: Bool) -> Stage {
   :paid                      | false => :paid
