@@ -3,6 +3,7 @@ import random { Rng }
 import ../billing/calendar { JuneDay, days_in_month }
 import ./subscriber { Days, Habit, Luck, Plan, Subscriber, Trouble, max_lookup_days }
 
+pub const usual_seed = 1
 pub const max_renewals_per_day = 130
 
 const first_names = """

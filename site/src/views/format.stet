@@ -1,0 +1,16 @@
+// How figures are written on the page.
+import ../world/subscriber { Usd }
+
+// Rounds to the nearest dollar.
+pub fn dollars(amount: Usd) -> Text {
+  whole = (amount.units.abs() + 50) / 100
+  sign = if amount.units < 0 and whole > 0 { "−" } else { "" }
+  "{sign}${whole.with_commas()}"
+}
+
+pub fn percent(part: Int, whole: Int) -> Text {
+  if whole == 0 { "0%" } else { "{(part * 200 + whole) / (whole * 2)}%" }
+}
+
+expect dollars(1234.50) == "$1,235" and dollars(-7.20) == "−$7" and dollars(-0.20) == "$0"
+expect percent(2, 3) == "67%" and percent(0, 0) == "0%"
