@@ -3,7 +3,7 @@
 @palette { color: #0f766e; gray: cool }
 
 :root { --radius: 8px; --font-size: 14px }
-body { background: var(--sidebar) }
+html, body { background: var(--sidebar) }
 h2 { font-size: 1.05rem }
 h3 { font-size: 0.9rem }
 
