@@ -30,6 +30,8 @@ h3 { font-size: 0.9rem }
 .stage-canceled { --stage: light-dark(#d92f45, #f5384f) }
 .stage-upcoming { --stage: light-dark(#cfd5dc, #28323e) }
 
+rect.outage { fill: var(--outage); opacity: 0.16 }
+
 @media (max-width: 600px) {
   .panel { padding: 0.9rem }
 }

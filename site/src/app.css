@@ -1,2 +1,19 @@
-main { display: grid; grid-template-columns: minmax(0, 1fr); align-content: start; gap: 1rem; padding: 1rem }
-.board { border-color: #1f2b38; background: #0e1722 }
+.console {
+  display: grid;
+  grid-template-columns: 19.5rem minmax(0, 1fr);
+  align-items: start;
+  gap: 1rem;
+  max-width: 100rem;
+  margin-inline: auto;
+  padding: 1rem;
+}
+
+aside, main { display: grid; grid-template-columns: minmax(0, 1fr); gap: 0.8rem }
+hgroup { padding-inline: 0.3rem }
+h1 { font-size: 1.4rem; letter-spacing: -0.025em }
+hgroup p { font-size: 0.86rem }
+
+@media (max-width: 1040px) {
+  .console { grid-template-columns: minmax(0, 1fr); gap: 0.8rem; padding: 0.7rem }
+  aside, main { display: contents }
+}

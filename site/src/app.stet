@@ -1,23 +1,21 @@
-import ./simulation/tally { Tally }
-import ./state/playback
-import ./state/settings
-import ./views/dot_field { DotField, Legend }
-import ./views/figures { Figures }
+import widgets/tooltips
+import ./views/board { Board }
+import ./views/outage_controls { OutageForm }
 import ./views/transport { Transport }
 
 view Page() {
-  <main>
-    <Transport/>
-    <Board/>
-  </main>
-}
-
-view Board() {
-  live totals = Tally.of(settings.june.recoveries, playback.today)
-
-  <section class="panel board dark" aria-label="Renewals">
-    <Figures tally={@totals}/>
-    <DotField month={settings.june} today={playback.today}/>
-    <Legend tally={@totals}/>
-  </section>
+  <div class="console">
+    <aside>
+      <hgroup>
+        <h1>"Failed Renewal Recovery"</h1>
+        <p>"Win back a simulated month of declined renewals, and lose nobody to an outage."</p>
+      </hgroup>
+      <OutageForm/>
+    </aside>
+    <main>
+      <Transport/>
+      <Board/>
+    </main>
+    <tooltips.Tooltips/>
+  </div>
 }

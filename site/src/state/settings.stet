@@ -1,8 +1,12 @@
 // What the billing team has chosen, and the month that follows from it.
-import ../billing/outages { Outages }
+import ../billing/outages { Outage, Outages }
 import ../billing/policy { Policy }
 import ../simulation/month { Month }
 import ../world/population
 
+var chosen_outages = Outages {}
+
 pub live subscribers = population.generate(population.usual_seed)
-pub live june = Month(@subscribers, Policy {}, Outages {})
+pub live june = Month(@subscribers, Policy {}, @chosen_outages)
+
+pub fn set_outage(outage: Outage, is_down: Bool) { @chosen_outages.set_all(outage, is_down) }

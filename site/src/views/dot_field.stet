@@ -15,6 +15,15 @@ pub view DotField(month: Month, today: Day) {
     role="img"
     aria-label="Each day's renewals, as they stand on {date(today)}"
   >
+    for outage in month.outages.list() {
+      <rect
+        class="outage"
+        x={dots.column_left(outage.first)}
+        width={outage.days() * dots.column_width}
+        height="100%"
+        rx="6"
+      />
+    }
     if today <= days_in_month {
       <rect
         class="today"

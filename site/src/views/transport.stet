@@ -81,6 +81,15 @@ view BacklogChart(chart: Backlog) {
     preserveAspectRatio="none"
     aria-hidden="true"
   >
+    for outage in settings.june.outages.list() {
+      <rect
+        class="outage"
+        x={left_of(outage.first)}
+        y={-@height}
+        width={outage.days() * day_width}
+        height="100%"
+      />
+    }
     for stage in open_stages {
       <path class="stage-{stage.name}" d={chart.path(stage)}/>
     }
