@@ -1,6 +1,7 @@
 import widgets/tooltips
 import ./views/board { Board }
 import ./views/outage_controls { OutageForm }
+import ./views/policy_panel { PolicyPanel }
 import ./views/transport { Transport }
 
 view Page() {
@@ -11,6 +12,7 @@ view Page() {
         <p>"Win back a simulated month of declined renewals, and lose nobody to an outage."</p>
       </hgroup>
       <OutageForm/>
+      <PolicyPanel/>
     </aside>
     <main>
       <Transport/>

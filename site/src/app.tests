@@ -1,4 +1,5 @@
 import test_tabs { BrowserTab, css, open_tab, wait }
+import ./billing/policy { Policy }
 import ./model { fates, worth }
 
 with test_tabs
@@ -8,8 +9,8 @@ fn dot_count(tab: BrowserTab, stage: Str) -> Int {
   path.bytes.count(it => it == 'M')
 }
 
-fn expect_board_on(tab: BrowserTab, day: Int) {
-  everyone = fates()
+fn expect_board_on(tab: BrowserTab, day: Int, chosen: Policy = Policy {}) {
+  everyone = fates(chosen)
   due = everyone.filter(it => it.subscriber.renews_on <= day)
   on_time = due.count(it => not it.is_late())
   open = due.filter(it => it.is_open_on(day))
@@ -134,4 +135,62 @@ test "outages can overlap, be split and be removed, which restores the month" {
   tab.click("Remove the outage of June 1–4")
   tab.type("Day shown", "9")
   expect_board_on(tab, 9)
+}
+
+fn number_in(text: Str) -> Int {
+  text.bytes.filter(it => it.is_digit()).utf8_lossy().to_int() else panic("there's no number")
+}
+
+fn net_revenue(tab: BrowserTab) -> Int { number_in(tab.texts(css(".earnings strong"))[0]) }
+
+test "each control changes its own part of the policy, and Reset puts them all back" {
+  tab = open_tab("/")
+  tab.type("Grace period", "12")
+  tab.type("Retries", "1")
+  tab.type("Retry short funds every", "6")
+  tab.type("Retry a bank hold every", "4")
+  tab.type("Reminders", "5")
+  tab.type("Remind every", "3")
+  tab.click("Wait for payday if funds are short")
+  expect tab.texts(css(".knob b")) == ["12 days", "1", "6 days", "4 days", "5", "3 days"]
+  timing = Policy { retries: 1, funds_gap: 6, hold_gap: 4, waits_for_payday: false }
+  expect_board_on(tab, 18, Policy { ..timing, grace_days: 12, reminders: 5, reminder_gap: 3 })
+  tab.click("Reset policy")
+  expect tab.value("Grace period") == "7" and tab.is_disabled("Reset policy")
+  expect_board_on(tab, 18)
+}
+
+test "the forecast matches the model, and is compared with the starting policy" {
+  tab = open_tab("/")
+  at_start = net_revenue(tab)
+  tab.type("Retries", "0")
+  tab.type("Reminders", "0")
+  tab.type("Grace period", "1")
+
+  // Under this policy, the only second charge is for one that never arrived.
+  everyone = fates(Policy { retries: 0, reminders: 0, grace_days: 1 })
+  var collected = 0, costs = 0
+  for fate in everyone {
+    (luck, price) = (fate.subscriber.luck, fate.subscriber.plan.price.units)
+    if fate.is_paid { collected += price }
+    costs += if luck.first_charge_times_out and not luck.timeouts_arrive { 60 } else { 30 }
+    costs += price / 50 * (fate.ends_on - fate.subscriber.renews_on)
+  }
+
+  canceled = everyone.count(it => not it.is_paid)
+  expect net_revenue(tab) == (collected - costs + 50) / 100
+  expect tab.is_visible("{canceled} canceled, ${((costs + 50) / 100).with_commas()} in costs")
+
+  // Each of the three figures is rounded by itself, so they can be a dollar apart.
+  loss = number_in(tab.texts(css(".earnings .badge.danger"))[0])
+  expect (at_start - net_revenue(tab) - loss).abs() <= 1
+}
+
+test "a shorter grace period pulls the day back inside the run" {
+  tab = open_tab("/")
+  tab.type("Day shown", "40")
+  tab.type("Grace period", "1")
+  expect date_shown(tab) == "July 4" and tab.is_visible("Replay")
+  tab.type("Grace period", "21")
+  expect date_shown(tab) == "July 10" and tab.value("Day shown") == "40"
 }

@@ -13,3 +13,44 @@ pub data Policy {
   reminder_gap: Gap = 2,
   grace_days: Grace = 7,
 }
+
+// The numbers in a policy, each of which gets a slider.
+pub table Knob | title: Str                | least: Int | most: Int | is_days: Bool {
+  grace_days   | "Grace period"            | 1          | 21        | true
+  retries      | "Retries"                 | 0          | 6         | false
+  funds_gap    | "Retry short funds every" | 1          | 7         | true
+  hold_gap     | "Retry a bank hold every" | 1          | 7         | true
+  reminders    | "Reminders"               | 0          | 6         | false
+  reminder_gap | "Remind every"            | 1          | 7         | true
+}
+
+pub fn Knob.describe(self, value: Int) -> Text {
+  if @is_days { value.with_noun("day", "days") } else { "{value}" }
+}
+
+pub fn Policy.get(self, knob: Knob) -> Int {
+  match knob {
+    :grace_days => @grace_days
+    :retries => @retries
+    :funds_gap => @funds_gap
+    :hold_gap => @hold_gap
+    :reminders => @reminders
+    :reminder_gap => @reminder_gap
+  }
+}
+
+pub fn Policy.turned(self, knob: Knob, value: Int) -> Policy {
+  require knob.least <= value <= knob.most
+  claim every other: Knob {
+    result.get(other) == if other == knob { value } else { @get(other) }
+  }
+
+  match knob {
+    :grace_days => Policy { ..self, grace_days: value }
+    :retries => Policy { ..self, retries: value }
+    :funds_gap => Policy { ..self, funds_gap: value }
+    :hold_gap => Policy { ..self, hold_gap: value }
+    :reminders => Policy { ..self, reminders: value }
+    :reminder_gap => Policy { ..self, reminder_gap: value }
+  }
+}

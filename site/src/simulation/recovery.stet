@@ -97,6 +97,8 @@ pub fn Recovery.stage_on(self, day: Day) -> Stage {
   @stages[min(day - @subscriber.renews_on, @stages.size - 1)]
 }
 
+pub fn Recovery.days_late(self) -> Int { @stages.size - 1 }
+
 fn Recovery.run_day(edit self, policy: Policy, today: Day) {
   @receive_card(today)
   @check_unknown_outcome(policy, today)

@@ -4,9 +4,12 @@ import ../billing/policy { Policy }
 import ../simulation/month { Month }
 import ../world/population
 
-var chosen_outages = Outages {}
+pub var chosen_policy = Policy {}
+pub var chosen_outages = Outages {}
 
 pub live subscribers = population.generate(population.usual_seed)
-pub live june = Month(@subscribers, Policy {}, @chosen_outages)
+pub live june = Month(@subscribers, @chosen_policy, @chosen_outages)
+
+pub fn set_policy(chosen: Policy) { @chosen_policy = chosen }
 
 pub fn set_outage(outage: Outage, is_down: Bool) { @chosen_outages.set_all(outage, is_down) }

@@ -8,6 +8,10 @@ pub fn dollars(amount: Usd) -> Text {
   "{sign}${whole.with_commas()}"
 }
 
+pub fn gain(amount: Usd) -> Text {
+  if amount > 0.00 { "+{dollars(amount)}" } else { dollars(amount) }
+}
+
 pub fn percent(part: Int, whole: Int) -> Text {
   if whole == 0 { "0%" } else { "{(part * 200 + whole) / (whole * 2)}%" }
 }

@@ -1,0 +1,27 @@
+// What a policy earns by the time that every renewal is settled. The costs are invented, and are
+// what stops the longest grace and the most retries from always being best.
+import ../world/subscriber { Usd }
+import ./recovery { Recovery }
+
+pub const charge_fee: Usd = 0.30
+pub const reminder_cost: Usd = 0.20
+
+// Each day of service that's given on credit costs this share of the plan's price.
+pub const late_day_percent = 2
+
+pub data Forecast { collected: Usd = 0.00, costs: Usd = 0.00, canceled_count: Int = 0 }
+
+pub fn Forecast.of(recoveries: [Recovery]) -> Forecast {
+  var forecast = Forecast {}
+  for recovery in recoveries { forecast.add(recovery) }
+  forecast
+}
+
+pub fn Forecast.add(edit self, recovery: Recovery) {
+  price = recovery.subscriber.plan.price
+  if recovery.renewal.standing() == :paid { @collected += price } else { @canceled_count += 1 }
+  @costs += charge_fee * recovery.ledger.charges.size + reminder_cost * recovery.reminders.size
+  @costs += Usd.units(price.units * late_day_percent / 100) * recovery.days_late()
+}
+
+pub fn Forecast.net(self) -> Usd { @collected - @costs }

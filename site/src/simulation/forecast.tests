@@ -1,0 +1,11 @@
+import ./samples { sample_month }
+
+test "the forecast takes fees, reminders and late days off what's collected" {
+  forecast = Forecast.of(sample_month().recoveries)
+  expect forecast.collected == 161.00 and forecast.canceled_count == 1
+
+  // There are 8 charges, and 5 reminders, since Eve pays on the day that her second is due.
+  // Ben is 4 days late, Cleo 7, Dev 1 and Eve 3.
+  expect forecast.costs.units == 8 * 30 + 5 * 20 + 4 * 58 + 7 * 158 + 58 + 3 * 24
+  expect forecast.net() == 142.92
+}

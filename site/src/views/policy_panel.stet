@@ -1,0 +1,84 @@
+// The policy's controls, under what it's forecast to earn.
+import ../billing/policy { Knob, Policy }
+import ../simulation/forecast { Forecast, charge_fee, late_day_percent, reminder_cost }
+import ../simulation/month { Month }
+import ../state/settings
+import ./format { dollars, gain }
+
+pub view PolicyPanel() {
+  <section class="panel policy">
+    <header>
+      <h2>"Policy"</h2>
+      <button
+        class="ghost small"
+        disabled={settings.chosen_policy == Policy {}}
+        on.click={settings.set_policy(Policy {})}
+      >
+        "Reset policy"
+      </button>
+    </header>
+    <Earnings/>
+    for knob in Knob.all {
+      <Slider knob={knob}/>
+      if knob == :retries { <PaydaySwitch/> }
+    }
+    <p class="muted small-print">
+      "Each charge costs ${charge_fee}, each reminder ${reminder_cost}, and each day past due "
+      "{late_day_percent}% of the plan."
+    </p>
+  </section>
+}
+
+view Earnings() {
+  live chosen = Forecast.of(settings.june.recoveries)
+  live usual =
+    Forecast.of(Month(settings.subscribers, Policy {}, settings.chosen_outages).recoveries)
+  live change = @chosen.net() - @usual.net()
+
+  <div class="earnings">
+    <p class="muted">"Net revenue, once June is settled"</p>
+    <p>
+      <strong>{dollars(@chosen.net())}</strong>
+      if settings.chosen_policy != Policy {} {
+        <span class="badge" class.success={@change > 0.00} class.danger={@change < 0.00}>
+          "{gain(@change)} vs. start"
+        </span>
+      }
+    </p>
+    <p class="muted">
+      "{@chosen.canceled_count.with_commas()} canceled, {dollars(@chosen.costs)} in costs"
+    </p>
+  </div>
+}
+
+view Slider(knob: Knob) {
+  live setting = settings.chosen_policy.get(knob)
+
+  <div class="knob knob-{knob.name}">
+    <label for="knob-{knob.name}">{knob.title}</label>
+    <b>{knob.describe(@setting)}</b>
+    <input
+      type="range"
+      id="knob-{knob.name}"
+      min={knob.least}
+      max={knob.most}
+      value={@setting}
+      on.input={settings.set_policy(settings.chosen_policy.turned(knob, value))}
+    />
+  </div>
+}
+
+view PaydaySwitch() {
+  <label>
+    <input
+      type="checkbox"
+      role="switch"
+      checked={settings.chosen_policy.waits_for_payday}
+      on.change={settings.set_policy(Policy {
+        ..settings.chosen_policy,
+        waits_for_payday: checked,
+      })}
+    />
+    "Wait for payday if funds are short"
+  </label>
+}
