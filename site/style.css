@@ -4,8 +4,8 @@
 
 :root { --radius: 8px; --font-size: 14px }
 html, body { background: var(--sidebar) }
-h2 { font-size: 1.05rem }
-h3 { font-size: 0.9rem }
+h2 { margin: 0; font-size: 1.05rem }
+h3 { margin: 0; font-size: 0.9rem }
 
 .panel {
   display: grid;

@@ -147,8 +147,8 @@ test "each control changes its own part of the policy, and Reset puts them all b
   tab = open_tab("/")
   tab.type("Grace period", "12")
   tab.type("Retries", "1")
-  tab.type("Retry short funds every", "6")
-  tab.type("Retry a bank hold every", "4")
+  tab.type("Retry funds every", "6")
+  tab.type("Retry holds every", "4")
   tab.type("Reminders", "5")
   tab.type("Remind every", "3")
   tab.click("Wait for payday if funds are short")
@@ -193,4 +193,23 @@ test "a shorter grace period pulls the day back inside the run" {
   expect date_shown(tab) == "July 4" and tab.is_visible("Replay")
   tab.type("Grace period", "21")
   expect date_shown(tab) == "July 10" and tab.value("Day shown") == "40"
+}
+
+test "a suggestion earns what it promised, and can't be taken while it's out of date" {
+  tab = open_tab("/")
+  wait(1s)
+  at_start = net_revenue(tab)
+  offer = css(".knob-grace_days .suggestion")
+  words = tab.texts(offer)[0]
+  (setting, some(promise)) = words.cut(':') else panic("there's no promise")
+  bar = css(".knob-grace_days .gains span:nth-child({number_in(setting)}):has(.up)")
+  expect tab.attribute(bar, "data-tip") == "{number_in(setting)} days:{promise}"
+
+  tab.click(offer)
+  expect tab.value("Grace period") == "{number_in(setting)}"
+  expect (net_revenue(tab) - at_start - number_in(promise)).abs() <= 1
+  expect tab.is_disabled(css(".knob-reminders .suggestion"))
+  wait(1s)
+  expect tab.count(offer) == 0 and tab.count(css(".knob-grace_days .up")) == 0
+  expect tab.is_enabled(css(".knob-reminders .suggestion"))
 }

@@ -15,13 +15,13 @@ pub data Policy {
 }
 
 // The numbers in a policy, each of which gets a slider.
-pub table Knob | title: Str                | least: Int | most: Int | is_days: Bool {
-  grace_days   | "Grace period"            | 1          | 21        | true
-  retries      | "Retries"                 | 0          | 6         | false
-  funds_gap    | "Retry short funds every" | 1          | 7         | true
-  hold_gap     | "Retry a bank hold every" | 1          | 7         | true
-  reminders    | "Reminders"               | 0          | 6         | false
-  reminder_gap | "Remind every"            | 1          | 7         | true
+pub table Knob | title: Str          | least: Int | most: Int | is_days: Bool {
+  grace_days   | "Grace period"      | 1          | 21        | true
+  retries      | "Retries"           | 0          | 6         | false
+  funds_gap    | "Retry funds every" | 1          | 7         | true
+  hold_gap     | "Retry holds every" | 1          | 7         | true
+  reminders    | "Reminders"         | 0          | 6         | false
+  reminder_gap | "Remind every"      | 1          | 7         | true
 }
 
 pub fn Knob.describe(self, value: Int) -> Text {

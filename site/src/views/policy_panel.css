@@ -7,6 +7,6 @@ p { margin: 0; font-size: 0.8rem }
 .earnings strong { font-size: 1.5rem; line-height: 1.3; letter-spacing: -0.02em; font-variant-numeric: tabular-nums }
 
 label { font-size: 0.86rem }
-.knob { display: grid; grid-template-columns: 1fr auto; align-items: baseline; font-size: 0.86rem }
-.knob input { grid-column: 1 / -1; width: 100%; height: 1.3rem; min-height: 0; margin: 0 }
+.knob { display: grid; grid-template-columns: auto 1fr auto; align-items: center; white-space: nowrap; font-size: 0.86rem }
+.knob input { position: relative; grid-column: 1 / -1; width: 100%; height: 1rem; min-height: 0; margin: 0 }
 .small-print { font-size: 0.75rem }

@@ -4,6 +4,7 @@ import ../simulation/forecast { Forecast, charge_fee, late_day_percent, reminder
 import ../simulation/month { Month }
 import ../state/settings
 import ./format { dollars, gain }
+import ./knob_advice { GainBars, Suggestion }
 
 pub view PolicyPanel() {
   <section class="panel policy">
@@ -23,6 +24,7 @@ pub view PolicyPanel() {
       if knob == :retries { <PaydaySwitch/> }
     }
     <p class="muted small-print">
+      "Green bars mark the settings that would earn more. "
       "Each charge costs ${charge_fee}, each reminder ${reminder_cost}, and each day past due "
       "{late_day_percent}% of the plan."
     </p>
@@ -57,6 +59,8 @@ view Slider(knob: Knob) {
   <div class="knob knob-{knob.name}">
     <label for="knob-{knob.name}">{knob.title}</label>
     <b>{knob.describe(@setting)}</b>
+    <Suggestion knob={knob}/>
+    <GainBars knob={knob}/>
     <input
       type="range"
       id="knob-{knob.name}"

@@ -1,0 +1,34 @@
+// Reruns the month with one knob turned, to find what each of its settings would gain or lose.
+import ../billing/outages { Outages }
+import ../billing/policy { Knob, Policy }
+import ../world/subscriber { Subscriber, Usd }
+import ./forecast { Forecast }
+import ./month { Month }
+import ./recovery { follow }
+
+pub type Experiment { late_payers: List<Subscriber>, policy: Policy, outages: Outages, net: Usd }
+
+// No policy makes any difference to someone who pays on time, so they're left out.
+pub fn Experiment.new(month: Month) -> Experiment {
+  late = month.recoveries.filter(it => it.days_late() > 0)
+  Experiment {
+    late_payers: late.map(it => it.subscriber),
+    policy: month.policy,
+    outages: month.outages,
+    net: Forecast.of(late).net(),
+  }
+}
+
+pub data Trial { key setting: Int, gain: Usd }
+
+pub fn Experiment.run(self, knob: Knob, setting: Int) -> Trial {
+  turned = @policy.turned(knob, setting)
+  var forecast = Forecast {}
+  for subscriber in @late_payers { forecast.add(follow(subscriber, turned, @outages)) }
+  Trial { setting, gain: forecast.net() - @net }
+}
+
+// Returns none if no setting would gain a dollar.
+pub fn best(trials: [Trial]) -> Trial? {
+  trials.filter(it => it.gain >= 1.00).max_by(it => it.gain)
+}

@@ -1,0 +1,18 @@
+import ./samples { sample_month, six_subscribers }
+
+test "the best grace period is the shortest that still reaches Ben's payday" {
+  experiment = Experiment(sample_month())
+  trials = List.filled_by(21, i => experiment.run(:grace_days, i + 1))
+
+  // Cleo never pays, so she's carried for three days fewer at $1.58 each.
+  expect best(trials) == Trial { setting: 4, gain: 4.74 }
+  expect best(trials[6..]) is none
+}
+
+test "a trial gains just what the whole month would" {
+  knob = each(Knob.all)
+  month = sample_month(Outages.between(2, 3))
+  turned = Month(six_subscribers, month.policy.turned(knob, knob.least), month.outages)
+  gain = Forecast.of(turned.recoveries).net() - Forecast.of(month.recoveries).net()
+  expect Experiment(month).run(knob, knob.least).gain == gain
+}

@@ -1,0 +1,38 @@
+// What the other settings of one slider would do to the net revenue.
+import ../billing/policy { Knob }
+import ../simulation/what_if { best }
+import ../state/advice
+import ../state/settings
+import ./format { gain }
+
+// Each setting that would gain has a bar, and the best one's is full height.
+pub view GainBars(knob: Knob) {
+  live tried = advice.trials.get(knob) else []
+  live largest = max(1, @tried.map(it => it.gain.units).max() else 0)
+
+  <div class="gains" class.stale={advice.is_stale} aria-hidden="true">
+    for trial in @tried {
+      <span data-tip="{knob.describe(trial.setting)}: {gain(trial.gain)}">
+        <i
+          class.up={trial.gain > 0.00}
+          style.height="{max(trial.gain.units, 0) * 100 / @largest}%"
+        ></i>
+      </span>
+    }
+  </div>
+}
+
+pub view Suggestion(knob: Knob) {
+  trial = best(advice.trials.get(knob) else []) else return
+
+  <button
+    class="plain suggestion"
+    disabled={advice.is_stale}
+    on.click={
+      settings.set_policy(settings.chosen_policy.turned(knob, trial.setting))
+      Window.focus("knob-{knob.name}")
+    }
+  >
+    "Try {trial.setting}: {gain(trial.gain)}"
+  </button>
+}
