@@ -99,6 +99,12 @@ pub fn Recovery.stage_on(self, day: Day) -> Stage {
 
 pub fn Recovery.days_late(self) -> Int { @stages.size - 1 }
 
+// Returns none until there's been a decline, since that's what starts the grace period.
+pub fn Recovery.grace_left_on(self, day: Day) -> Int? {
+  if day < (try @renewal.first_declined_on) { return none }
+  @renewal.grace_days - @renewal.grace_spent.count(it => it <= day)
+}
+
 fn Recovery.run_day(edit self, policy: Policy, today: Day) {
   @receive_card(today)
   @check_unknown_outcome(policy, today)

@@ -1,0 +1,139 @@
+// Tells what happened to one renewal, in sentences that support could read to the subscriber.
+import ../billing/calendar { Day, date }
+import ../billing/renewal { Decline, Outcome }
+import ../billing/schedule { Occasion, Wait }
+import ../world/subscriber { CardSource }
+import ./recovery { Entry, Recovery }
+import ./stage { Stage, stage_for }
+
+// `tone` is the stage whose color marks the line.
+pub data Line { day: Day, tone: Stage, title: Text, detail: Text = "" }
+
+pub fn tell(recovery: Recovery) -> List<Line> {
+  var lines = List<Line>()
+  for entry in recovery.journal {
+    if entry.event is :began_waiting(wait) {
+      // A wait always follows the decline that it answers.
+      lines[lines.size - 1].detail.add(" {explain_wait(wait, entry.day)}")
+    } else if line_for(entry, recovery) is some(line) {
+      lines.push(line)
+    }
+  }
+
+  lines
+}
+
+fn line_for(entry: Entry, recovery: Recovery) -> Line? {
+  day = entry.day
+  match entry.event {
+    :charged(occasion, outcome) => Line {
+      day,
+      tone: tone_of(outcome, day > recovery.subscriber.renews_on),
+      title: "{name_charge(occasion)} {verdict(outcome)}",
+      detail: explain_outcome(outcome, recovery),
+    }
+    :looked_up(outcome) => lookup_line(day, outcome, recovery)
+    :reminded(number) => Line { day, tone: :upcoming, title: "Reminder {number} sent" }
+    :card_replaced(source) => Line {
+      day,
+      tone: :paid,
+      title: "New card on file",
+      detail: explain_card(source),
+    }
+    :paused => pause_line(day, recovery)
+    :canceled => cancellation_line(day, recovery)
+    :began_waiting(_) => none
+  }
+}
+
+fn lookup_line(day: Day, outcome: Outcome?, recovery: Recovery) -> Line {
+  finding = if outcome is none { "still unknown" } else { "it {verdict(outcome)}" }
+  detail = match outcome {
+    none => "The processor can't say yet, so nothing is retried."
+    some(:approved) => "The money was taken the first time, so there's no second charge."
+    else => explain_outcome(outcome, recovery)
+  }
+
+  Line { day, tone: tone_of(outcome, true), title: "Checked the charge: {finding}", detail }
+}
+
+// A run of paused days gets one line, on the first of them.
+fn pause_line(day: Day, recovery: Recovery) -> Line? {
+  outages = recovery.renewal.outages
+  if outages.is_known_down(day) and day > recovery.subscriber.renews_on { return none }
+  outage = try outages.list().first_where(it => it.last >= day)
+  detail = if recovery.grace_left_on(day) is some(days) {
+    "Grace is paused, with {days.with_noun("day", "days")} left."
+  } else if recovery.stage_on(day) == :unknown {
+    "The charge can't be checked yet. No grace is used."
+  } else {
+    "The renewal is held back. No grace is used."
+  }
+
+  Line { day, tone: :held, title: "Processor down through {date(outage.last)}", detail }
+}
+
+fn cancellation_line(day: Day, recovery: Recovery) -> Line {
+  grace = recovery.renewal.grace_spent.size.with_noun("day", "days")
+  Line {
+    day,
+    tone: :canceled,
+    title: "Subscription canceled",
+    detail: "It was still unpaid after {grace} of grace.",
+  }
+}
+
+fn tone_of(outcome: Outcome?, is_late: Bool) -> Stage {
+  match outcome {
+    some(:approved) => stage_for(:paid, is_late)
+    some(:declined(decline)) => stage_for(:past_due(decline), is_late)
+    some(:not_received) | none => :unknown
+  }
+}
+
+table name_charge(occasion: Occasion) -> Str {
+  :renewal     => "The renewal"
+  :resend      => "The resent charge"
+  :new_card    => "The new card"
+  :payday      => "The payday retry"
+  :scheduled   => "The retry"
+  :last_chance => "The last-day retry"
+}
+
+table verdict(outcome: Outcome?) -> Str {
+  some(:approved)     => "went through"
+  some(:declined(_))  => "was declined"
+  some(:not_received) => "never arrived"
+  none                => "timed out"
+}
+
+fn explain_outcome(outcome: Outcome?, recovery: Recovery) -> Text {
+  match outcome {
+    some(:approved) => "${recovery.subscriber.plan.price} was collected."
+    some(:declined(decline)) => explain_decline(decline)
+    some(:not_received) => "No money moved, so it's safe to send again."
+    none => "It may have gone through, so nothing is retried until that's known."
+  }
+}
+
+table explain_decline(decline: Decline) -> Str {
+  :short_of_funds => "The account is short of funds."
+  :bank_hold      => "The bank has a temporary hold on the card."
+  :expired_card   => "The card has expired."
+  :closed_card    => "The card was lost, stolen or closed."
+}
+
+fn explain_wait(wait: Wait, today: Day) -> Text {
+  match wait {
+    :new_card => "It won't be tried again."
+    :payday(day) if day <= today => "Payday has come since, so a retry is due."
+    :payday(day) => "Waiting for payday, expected on {date(day)}."
+    :gap(days) => "A retry is planned in {days.with_noun("day", "days")}."
+    :no_retries_left => "There are no retries left, so it will take a new card."
+  }
+}
+
+table explain_card(source: CardSource) -> Str {
+  :reissued_by_bank    => "The bank passed on the card that it reissued."
+  :added_by_subscriber => "The subscriber answered a reminder."
+}
