@@ -1,7 +1,11 @@
 import widgets/tooltips
+import ./state/playback
+import ./state/selection
+import ./state/settings
 import ./views/board { Board }
 import ./views/outage_controls { OutageForm }
 import ./views/policy_panel { PolicyPanel }
+import ./views/timeline { Timeline }
 import ./views/transport { Transport }
 
 view Page() {
@@ -18,6 +22,9 @@ view Page() {
       <Transport/>
       <Board/>
     </main>
+    if selection.subscriber_id is some(id) {
+      <Timeline recovery={settings.june.recoveries[id]} today={playback.today}/>
+    }
     <tooltips.Tooltips/>
   </div>
 }

@@ -213,3 +213,19 @@ test "a suggestion earns what it promised, and can't be taken while it's out of 
   expect tab.count(offer) == 0 and tab.count(css(".knob-grace_days .up")) == 0
   expect tab.is_enabled(css(".knob-reminders .suggestion"))
 }
+
+test "pointing at a dot names its subscriber, and a click opens their timeline" {
+  tab = open_tab("/")
+  first_paid = fates().first_where(it => it.subscriber.renews_on == 2 and not it.is_late())
+  name = first_paid?.subscriber.name else panic("nobody paid on June 2")
+
+  // This is the bottom left dot of the second column.
+  tab.point_at(css(".dots"), 57.0, 329.0)
+  expect tab.texts(css(".name-tag > *")) == [name, "Paid on time"]
+  tab.pointer_down()
+  tab.pointer_up()
+  expect tab.texts(css(".timeline h2")) == [name]
+  expect tab.texts(css(".past strong")) == ["The renewal went through"]
+  tab.press("escape")
+  expect tab.count(css(".timeline")) == 0
+}

@@ -6,8 +6,12 @@ pub const days_in_month = 30
 pub type Day = Int
 pub type JuneDay = Int where 1 <= it <= days_in_month
 
+pub fn day_of_month(day: Day) -> Int {
+  if day <= days_in_month { day } else { day - days_in_month }
+}
+
 pub fn date(day: Day) -> Text {
-  if day <= days_in_month { "June {day}" } else { "July {day - days_in_month}" }
+  if day <= days_in_month { "June {day}" } else { "July {day_of_month(day)}" }
 }
 
 expect date(30) == "June 30" and date(31) == "July 1"

@@ -99,6 +99,8 @@ pub fn Recovery.stage_on(self, day: Day) -> Stage {
 
 pub fn Recovery.days_late(self) -> Int { @stages.size - 1 }
 
+pub fn Recovery.attempts_by(self, day: Day) -> Int { @renewal.attempts.count(it => it.day <= day) }
+
 // Returns none until there's been a decline, since that's what starts the grace period.
 pub fn Recovery.grace_left_on(self, day: Day) -> Int? {
   if day < (try @renewal.first_declined_on) { return none }

@@ -97,7 +97,7 @@ table name_charge(occasion: Occasion) -> Str {
   :new_card    => "The new card"
   :payday      => "The payday retry"
   :scheduled   => "The retry"
-  :last_chance => "The last-day retry"
+  :last_chance => "A retry on the last day of grace"
 }
 
 table verdict(outcome: Outcome?) -> Str {

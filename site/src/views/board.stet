@@ -1,6 +1,7 @@
 // The month as it stands on the day that's shown.
 import ../simulation/tally { Tally }
 import ../state/playback
+import ../state/selection
 import ../state/settings
 import ./dot_field { DotField, Legend }
 import ./figures { Figures }
@@ -12,7 +13,9 @@ pub view Board() {
   <section class="panel board dark" aria-label="Renewals">
     <Figures tally={@totals}/>
     <div class="caption">
-      <p class="muted">"Each dot is a subscriber, over the day of June on which they renew."</p>
+      <p class="muted">
+        "Each dot is a subscriber, over the day of June on which they renew. Pick one to read their timeline."
+      </p>
       if settings.june.outages.is_down(playback.today) {
         <p class="processor down">"Processor down, grace paused"</p>
       } else {
@@ -20,7 +23,7 @@ pub view Board() {
       }
     </div>
     <div class="scrolls">
-      <DotField month={settings.june} today={playback.today}/>
+      <DotField month={settings.june} today={playback.today} on.pick={selection.open(value)}/>
       <ProcessorStrip/>
     </div>
     <Legend tally={@totals}/>
