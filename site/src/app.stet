@@ -5,6 +5,7 @@ import ./state/settings
 import ./views/board { Board }
 import ./views/outage_controls { OutageForm }
 import ./views/policy_panel { PolicyPanel }
+import ./views/safeguards { Safeguards }
 import ./views/timeline { Timeline }
 import ./views/transport { Transport }
 
@@ -21,6 +22,7 @@ view Page() {
     <main>
       <Transport/>
       <Board/>
+      <Safeguards/>
     </main>
     if selection.subscriber_id is some(id) {
       <Timeline recovery={settings.june.recoveries[id]} today={playback.today}/>

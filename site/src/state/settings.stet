@@ -1,6 +1,7 @@
 // What the billing team has chosen, and the month that follows from it.
 import ../billing/outages { Outage, Outages }
 import ../billing/policy { Policy }
+import ../simulation/comparison { Comparison }
 import ../simulation/month { Month }
 import ../world/population
 
@@ -9,6 +10,7 @@ pub var chosen_outages = Outages {}
 
 pub live subscribers = population.generate(population.usual_seed)
 pub live june = Month(@subscribers, @chosen_policy, @chosen_outages)
+pub live audits = Comparison(@june)
 
 pub fn set_policy(chosen: Policy) { @chosen_policy = chosen }
 

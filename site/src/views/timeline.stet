@@ -5,6 +5,7 @@ import ../billing/calendar { Day, date, day_of_month }
 import ../simulation/recovery { Recovery }
 import ../simulation/story { Line }
 import ../state/selection
+import ./safeguards { Spared }
 import ./stage_label { StageLabel }
 
 pub view Timeline(recovery: Recovery, today: Day) {
@@ -21,6 +22,7 @@ pub view Timeline(recovery: Recovery, today: Day) {
         <h3 class="muted">"Still to come in this simulation"</h3>
         <Lines class="later" lines={@later}/>
       }
+      <Spared subscriber_id={recovery.subscriber.id}/>
     </div>
   </dialog.Sheet>
 }
