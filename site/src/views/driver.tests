@@ -1,0 +1,44 @@
+// Steps and checks that the page tests share.
+import test_tabs { BrowserTab, css }
+import ../billing/policy { Policy }
+import ../model { fates, worth }
+
+pub fn dot_count(tab: BrowserTab, stage: Str) -> Int {
+  path = tab.attribute(css(".dots .stage-{stage}"), "d") else panic("there's no such path")
+  path.bytes.count(it => it == 'M')
+}
+
+pub fn expect_board_on(tab: BrowserTab, day: Int, chosen: Policy = Policy {}) {
+  everyone = fates(chosen)
+  due = everyone.filter(it => it.subscriber.renews_on <= day)
+  on_time = due.count(it => not it.is_late())
+  open = due.filter(it => it.is_open_on(day))
+  recovered = due.filter(it => it.is_recovered_by(day))
+  canceled = due.filter(it => it.is_canceled_by(day))
+  share = (100.0 * F64(recovered.size) / F64(due.size - on_time)).to_fixed(0)
+
+  expect tab.texts(css(".figures dd")) == [
+    on_time.with_commas(),
+    "of {due.size.with_commas()} due so far",
+    "{open.size}",
+    "{worth(open)} at risk",
+    "{recovered.size}",
+    "{worth(recovered)}, {share}% of failures",
+    "{canceled.size}",
+    "{worth(canceled)} lost",
+  ]
+  expect dot_count(tab, "paid") == on_time
+  expect dot_count(tab, "recovered") == recovered.size
+  expect dot_count(tab, "canceled") == canceled.size
+  expect dot_count(tab, "upcoming") == everyone.size - due.size
+  expect tab.texts(css(".legend li")).has("Bank hold {dot_count(tab, "bank_hold")}")
+}
+
+pub fn date_shown(tab: BrowserTab) -> Text { tab.texts(css(".transport .date")).join("") }
+
+pub fn inject(tab: BrowserTab, first: Int, last: Int) {
+  tab.type("First day down", "1")
+  tab.type("Last day down", "{last}")
+  tab.type("First day down", "{first}")
+  tab.click("Inject outage")
+}

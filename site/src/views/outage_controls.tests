@@ -1,0 +1,43 @@
+import test_tabs { css, open_tab, wait }
+import ../model { fates }
+import ./driver { date_shown, dot_count, expect_board_on, inject }
+
+with test_tabs
+
+test "an injected outage plays from the day before, holds renewals and cancels nobody" {
+  tab = open_tab("/")
+  everyone = fates()
+  inject(tab, 12, 16)
+  expect date_shown(tab) == "June 11" and tab.is_visible("Processor up")
+  expect_board_on(tab, 11)
+  wait(3300ms)
+  expect date_shown(tab) == "June 16" and tab.is_visible("Processor down, grace paused")
+  expect dot_count(tab, "canceled") == everyone.count(it => it.is_canceled_by(11))
+  expect dot_count(tab, "recovered") == everyone.count(it => it.is_recovered_by(11))
+  expect dot_count(tab, "unknown") >= everyone.count(it => it.subscriber.renews_on == 12)
+  expect dot_count(tab, "held") >= everyone.count(it => 13 <= it.subscriber.renews_on <= 16)
+  wait(600ms)
+  expect dot_count(tab, "held") == 0
+}
+
+test "an outage is shaded over its own days in both charts" {
+  tab = open_tab("/")
+  inject(tab, 3, 4)
+  expect tab.attribute(css(".dots .outage"), "x") == "96"
+  expect tab.attribute(css(".dots .outage"), "width") == "96"
+  expect tab.attribute(css(".backlog .outage"), "x") == "20"
+  expect tab.attribute(css(".backlog .outage"), "width") == "20"
+}
+
+test "outages can overlap, be split and be removed, which restores the month" {
+  tab = open_tab("/")
+  inject(tab, 1, 4)
+  inject(tab, 1, 4)
+  inject(tab, 3, 6)
+  tab.click("Outage on June 5")
+  expect tab.texts(css(".outages li")) == ["Down June 1–4", "Down June 6"]
+  tab.click("Remove the outage of June 6")
+  tab.click("Remove the outage of June 1–4")
+  tab.type("Day shown", "9")
+  expect_board_on(tab, 9)
+}

@@ -1,0 +1,73 @@
+import test_tabs { BrowserTab, css, open_tab, wait }
+import ../model { fates }
+import ./driver { expect_board_on }
+
+with test_tabs
+
+fn number_in(text: Str) -> Int {
+  text.bytes.filter(it => it.is_digit()).utf8_lossy().to_int() else panic("there's no number")
+}
+
+fn net_revenue(tab: BrowserTab) -> Int { number_in(tab.texts(css(".earnings strong"))[0]) }
+
+test "each control changes its own part of the policy, and Reset puts them all back" {
+  tab = open_tab("/")
+  tab.type("Grace period", "12")
+  tab.type("Retries", "1")
+  tab.type("Retry funds every", "6")
+  tab.type("Retry holds every", "4")
+  tab.type("Reminders", "5")
+  tab.type("Remind every", "3")
+  tab.click("Wait for payday if funds are short")
+  expect tab.texts(css(".knob b")) == ["12 days", "1", "6 days", "4 days", "5", "3 days"]
+  timing = Policy { retries: 1, funds_gap: 6, hold_gap: 4, waits_for_payday: false }
+  expect_board_on(tab, 18, Policy { ..timing, grace_days: 12, reminders: 5, reminder_gap: 3 })
+  tab.click("Reset policy")
+  expect tab.value("Grace period") == "7" and tab.is_disabled("Reset policy")
+  expect_board_on(tab, 18)
+}
+
+test "the forecast matches the model, and is compared with the starting policy" {
+  tab = open_tab("/")
+  at_start = net_revenue(tab)
+  tab.type("Retries", "0")
+  tab.type("Reminders", "0")
+  tab.type("Grace period", "1")
+
+  // Under this policy, the only second charge is for one that never arrived.
+  everyone = fates(Policy { retries: 0, reminders: 0, grace_days: 1 })
+  var collected = 0, costs = 0
+  for fate in everyone {
+    (luck, price) = (fate.subscriber.luck, fate.subscriber.plan.price.units)
+    if fate.is_paid { collected += price }
+    costs += if luck.first_charge_times_out and not luck.timeouts_arrive { 60 } else { 30 }
+    costs += price / 50 * (fate.ends_on - fate.subscriber.renews_on)
+  }
+
+  canceled = everyone.count(it => not it.is_paid)
+  expect net_revenue(tab) == (collected - costs + 50) / 100
+  expect tab.is_visible("{canceled} canceled, ${((costs + 50) / 100).with_commas()} in costs")
+
+  // Each of the three figures is rounded by itself, so they can be a dollar apart.
+  loss = number_in(tab.texts(css(".earnings .badge.danger"))[0])
+  expect (at_start - net_revenue(tab) - loss).abs() <= 1
+}
+
+test "a suggestion earns what it promised, and can't be taken while it's out of date" {
+  tab = open_tab("/")
+  wait(1s)
+  at_start = net_revenue(tab)
+  offer = css(".knob-grace_days .suggestion")
+  words = tab.texts(offer)[0]
+  (setting, some(promise)) = words.cut(':') else panic("there's no promise")
+  bar = css(".knob-grace_days .gains span:nth-child({number_in(setting)}):has(.up)")
+  expect tab.attribute(bar, "data-tip") == "{number_in(setting)} days:{promise}"
+
+  tab.click(offer)
+  expect tab.value("Grace period") == "{number_in(setting)}"
+  expect (net_revenue(tab) - at_start - number_in(promise)).abs() <= 1
+  expect tab.is_disabled(css(".knob-reminders .suggestion"))
+  wait(1s)
+  expect tab.count(offer) == 0 and tab.count(css(".knob-grace_days .up")) == 0
+  expect tab.is_enabled(css(".knob-reminders .suggestion"))
+}

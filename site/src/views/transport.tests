@@ -1,0 +1,65 @@
+import test_tabs { css, open_tab, wait }
+import ../model { fates }
+import ./driver { date_shown, expect_board_on }
+
+with test_tabs
+
+test "the slider and the arrows move through the month, and stop at its ends" {
+  tab = open_tab("/")
+  tab.type("Day shown", "2")
+  tab.click("Previous day")
+  expect date_shown(tab) == "June 1" and tab.is_disabled("Previous day")
+  expect_board_on(tab, 1)
+  tab.type("Day shown", "39")
+  tab.click("Next day")
+  expect date_shown(tab) == "July 10" and tab.is_disabled("Next day")
+  expect_board_on(tab, 40)
+}
+
+test "the month plays, pauses, stops at its end and replays" {
+  tab = open_tab("/")
+  tab.click("Play")
+  wait(1500ms)
+  tab.click("Pause")
+  wait(5s)
+  expect date_shown(tab) == "June 20"
+  tab.click("Play")
+  wait(1m)
+  expect date_shown(tab) == "July 10"
+  tab.click("Replay")
+  wait(900ms)
+  expect date_shown(tab) == "June 2"
+}
+
+test "choosing a day stops the playback" {
+  tab = open_tab("/")
+  tab.click("Play")
+  tab.type("Day shown", "5")
+  wait(5s)
+  expect date_shown(tab) == "June 5" and tab.is_visible("Play")
+}
+
+test "the chart of open renewals has the model's peak and total" {
+  tab = open_tab("/")
+  everyone = fates()
+  open = List.filled_by(40, i => everyone.count(it => it.is_open_on(i + 1)))
+  expect tab.is_visible("In recovery each day, {open.max() else 0} at most")
+
+  var drawn = 0
+  for layer in 1..=6 {
+    path = tab.attribute(css(".backlog path:nth-of-type({layer})"), "d") else ""
+    for bar in path.split('M') { drawn -= bar.cut('v').1?.to_int() else 0 }
+  }
+
+  expect drawn == open.sum()
+  expect tab.attribute(css(".backlog .now"), "x") == "170"
+}
+
+test "a shorter grace period pulls the day back inside the run" {
+  tab = open_tab("/")
+  tab.type("Day shown", "40")
+  tab.type("Grace period", "1")
+  expect date_shown(tab) == "July 4" and tab.is_visible("Replay")
+  tab.type("Grace period", "21")
+  expect date_shown(tab) == "July 10" and tab.value("Day shown") == "40"
+}
