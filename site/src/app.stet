@@ -5,6 +5,7 @@ import ./state/settings
 import ./views/board { Board }
 import ./views/outage_controls { OutageForm }
 import ./views/policy_panel { PolicyPanel }
+import ./views/records { Records }
 import ./views/safeguards { Safeguards }
 import ./views/timeline { Timeline }
 import ./views/transport { Transport }
@@ -23,6 +24,7 @@ view Page() {
       <Transport/>
       <Board/>
       <Safeguards/>
+      <Records/>
     </main>
     if selection.subscriber_id is some(id) {
       <Timeline recovery={settings.june.recoveries[id]} today={playback.today}/>

@@ -1,0 +1,42 @@
+import test_tabs { css, open_tab, wait }
+import ../model { fates }
+import ./driver { inject }
+
+with test_tabs
+
+test "anyone can be found by name, and their timeline shows an outage pausing their grace" {
+  // This person is declined by June 9, and never adds another card.
+  found = fates().map(it => it.subscriber).first_where(it => {
+    is_silent = it.luck.habit is none and not it.luck.first_charge_times_out
+    it.renews_on <= 9 and it.luck.trouble == :closed_card and is_silent
+  })
+
+  who = found else panic("there's no such subscriber")
+  due = who.renews_on
+  tab = open_tab("/")
+  inject(tab, due + 3, due + 6)
+  tab.type("Day shown", "{due + 7}")
+  tab.type("Search", who.name)
+  wait(1s)
+  price = "${who.plan.price.units / 100}"
+  expect tab.texts(css("tbody td"))
+    == [who.name, "June {due}", price, "Closed card", "Closed card", "1", "4 days"]
+
+  tab.click(who.name)
+  expect tab.texts(css(".standing dd")) == ["Closed card", "1", "4 of 7"]
+  counted = "grace grace outage outage outage outage grace grace grace grace grace"
+  expect tab.texts(css(".days small")).join(" ") == counted
+  expect tab.texts(css(".past p")).last() == "Grace is paused, with 5 days left."
+  expect tab.texts(css(".later .when, .later strong"))
+    == ["June {due + 11}", "Subscription canceled"]
+  tab.click("Close")
+  expect tab.count(css(".timeline")) == 0
+}
+
+test "opening a timeline stops the playback" {
+  tab = open_tab("/")
+  tab.click("Play")
+  tab.click(fates()[0].subscriber.name)
+  wait(5s)
+  expect tab.is_visible("On June 18")
+}
