@@ -1,10 +1,11 @@
 // The rows of the page's tables, as they stand at the end of a day.
 import fields
-import ../billing/calendar { Day }
+import ../billing/calendar { Day, days_in_month }
 import ../world/subscriber { Usd }
 import ./month { Month }
 import ./recovery { Recovery }
-import ./stage { Stage }
+import ./stage { Stage, open_stages }
+import ./tally { Tally }
 
 pub data SubscriberRow {
   id: Size,
@@ -30,6 +31,43 @@ pub fn subscriber_rows(month: Month, today: Day) -> List<SubscriberRow> {
     attempts: it.attempts_by(today),
     grace_left: if it.stage_on(today).is_open { it.grace_left_on(today) } else { none },
   })
+}
+
+// What has become of a group's failed renewals.
+pub data Outcomes { failed: Int, recovered: Int, open: Int, canceled: Int }
+
+pub data FailureRow { failure: Stage, outcomes: Outcomes }
+pub FailureRow is fields.Fields
+
+pub data DayRow { day: Day, renewals: Int, outcomes: Outcomes }
+pub DayRow is fields.Fields
+
+pub fn failure_rows(month: Month, today: Day) -> List<FailureRow> {
+  var tallies = List.filled(Stage.all.size, Tally())
+  for recovery in month.recoveries {
+    if failure_of(recovery, today) is some(failure) { tallies[Int(failure)].add(recovery, today) }
+  }
+
+  open_stages.map(failure => FailureRow { failure, outcomes: outcomes_in(tallies[Int(failure)]) })
+}
+
+pub fn day_rows(month: Month, today: Day) -> List<DayRow> {
+  var rows = List<DayRow>()
+  for day in 1..=min(today, days_in_month) {
+    totals = Tally.of(month.renewing_on(day), today)
+    rows.push(DayRow { day, renewals: totals.due_count(), outcomes: outcomes_in(totals) })
+  }
+
+  rows
+}
+
+fn outcomes_in(totals: Tally) -> Outcomes {
+  Outcomes {
+    failed: totals.failed_count(),
+    recovered: totals.count(:recovered),
+    open: totals.open_count(),
+    canceled: totals.count(:canceled),
+  }
 }
 
 // Says what's known to have gone wrong. A timeout or an outage is blamed only until a decline turns

@@ -8,3 +8,8 @@ test "a row gives away nothing that the console has yet to learn" {
   expect eve.map(it => it.attempts) == [0, 1, 1, 1, 2]
   expect eve.map(it => it.grace_left else -1) == [-1, -1, 7, 6, -1]
 }
+
+test "a timeout that hid a decline moves to that decline's row" {
+  expect failure_rows(sample_month(), 2).map(it => it.outcomes.failed) == [1, 0, 0, 1, 2, 0]
+  expect failure_rows(sample_month(), 3).map(it => it.outcomes.failed) == [1, 0, 1, 1, 1, 0]
+}

@@ -14,6 +14,7 @@ test "anyone can be found by name, and their timeline shows an outage pausing th
   who = found else panic("there's no such subscriber")
   due = who.renews_on
   tab = open_tab("/")
+  tab.click("Subscribers")
   inject(tab, due + 3, due + 6)
   tab.type("Day shown", "{due + 7}")
   tab.type("Search", who.name)
@@ -35,6 +36,7 @@ test "anyone can be found by name, and their timeline shows an outage pausing th
 
 test "opening a timeline stops the playback" {
   tab = open_tab("/")
+  tab.click("Subscribers")
   tab.click("Play")
   tab.click(fates()[0].subscriber.name)
   wait(5s)

@@ -1,0 +1,70 @@
+// What has become of the failed renewals, by kind of failure and by day.
+import extra/data_table { Column, column }
+import ../billing/calendar { Day, date }
+import ../simulation/reports { Outcomes, day_rows, failure_rows }
+import ../simulation/stage { Stage }
+import ../state/playback
+import ../state/settings
+import ./failure_words { failure_name, treatment }
+import ./format { percent }
+
+fn outcome_columns() -> List<Column> {
+  [
+    column("outcomes.failed", "Failed"),
+    column("outcomes.recovered", "Recovered"),
+    column("outcomes.open", "Open"),
+    column("outcomes.canceled", "Canceled"),
+    column("share", "Share recovered", has_data: false),
+  ]
+}
+
+pub view FailureTable(on.pick: Stage) {
+  live columns = [column("failure", "Failure", cell_class: "wrap")] + outcome_columns()
+  live rows = failure_rows(settings.june, playback.today)
+  live table = data_table.table(@rows, row => "{row.failure.name}", @columns)
+
+  <data_table.Table table={@table} label="Failures">
+    view cell(row, field) {
+      match field {
+        "failure" => {
+          <div class="failure stage-{row.failure.name}">
+            <button class="link row-link" on.click={on.pick(row.failure)}>
+              {failure_name(row.failure)}
+            </button>
+            <small>{treatment(row.failure, settings.chosen_policy)}</small>
+          </div>
+        }
+        "share" => <OutcomeBar outcomes={row.outcomes}/>
+        else => "{@table.cell_text(row, field)}"
+      }
+    }
+  </data_table.Table>
+}
+
+pub view DayTable(on.pick: Day) {
+  live columns = [column("day", "Due"), column("renewals", "Renewals")] + outcome_columns()
+  live rows = day_rows(settings.june, playback.today)
+  live table =
+    data_table.table(@rows, row => "{row.day}", @columns, default_sort: "-day", is_paged: false)
+
+  <data_table.Table table={@table} label="Days" style.max-height="28rem">
+    view cell(row, field) {
+      match field {
+        "day" => <button class="link row-link" on.click={on.pick(row.day)}>{date(row.day)}</button>
+        "share" => <OutcomeBar outcomes={row.outcomes}/>
+        else => "{@table.cell_text(row, field)}"
+      }
+    }
+  </data_table.Table>
+}
+
+view OutcomeBar(outcomes: Outcomes) {
+  <div class="share">
+    <span class="bar" aria-hidden="true">
+      <i class="stage-recovered" style.flex-grow="{outcomes.recovered}"></i>
+      <i style.flex-grow="{outcomes.open}"></i>
+      <i class="stage-canceled" style.flex-grow="{outcomes.canceled}"></i>
+    </span>
+    if outcomes.failed == 0 { "–" } else { "{percent(outcomes.recovered, outcomes.failed)}" }
+  </div>
+}

@@ -1,0 +1,49 @@
+import test_tabs { BrowserTab, css, open_tab }
+import ../model { Fate, fates }
+
+with test_tabs
+
+fn cells(tab: BrowserTab, row: Int, width: Int) -> List<Text> {
+  tab.texts(css("tbody tr:has(button) td"))[row * width..(row + 1) * width]
+}
+
+fn outcome_cells(group: [Fate], day: Int) -> List<Text> {
+  failed = group.count(it => it.is_late())
+  recovered = group.count(it => it.is_recovered_by(day))
+  open = group.count(it => it.is_open_on(day))
+  canceled = group.count(it => it.is_canceled_by(day))
+  share = (100.0 * F64(recovered) / F64(failed)).round().to_fixed(0)
+  ["{failed}", "{recovered}", "{open}", "{canceled}", "{share}%"]
+}
+
+fn first_names(group: [Fate]) -> List<Text> { group[..10].map(it => it.subscriber.name) }
+
+test "a failure's row matches the model, and leads to its subscribers" {
+  tab = open_tab("/")
+  tab.type("Day shown", "40")
+  closed = fates().filter(it => it.subscriber.luck.trouble == :closed_card)
+  expected = outcome_cells(closed, 40)
+  expect cells(tab, 3, 6)[1..] == expected
+  expect cells(tab, 5, 6)[1..] == ["0", "0", "0", "0", "–"]
+  bar = tab.attribute(css("tr:has(.stage-closed_card) .bar .stage-canceled"), "style") else ""
+  expect bar.bytes.filter(it => it.is_digit()).utf8_lossy() == expected[3]
+
+  tab.click("Closed card")
+  expect tab.texts(css("tbody button")) == first_names(closed)
+}
+
+test "each day so far has a row, newest first, which leads to its subscribers" {
+  tab = open_tab("/")
+  tab.type("Day shown", "10")
+  tab.click("Day by day")
+  expect tab.count(css("tbody button")) == 10
+  everyone = fates()
+  for day in 1..=10 {
+    due = everyone.filter(it => it.subscriber.renews_on == day)
+    expect cells(tab, 10 - day, 7) == ["June {day}", "{due.size}"] + outcome_cells(due, 10)
+  }
+
+  tab.click("June 3")
+  expect tab.texts(css("tbody button"))
+    == first_names(everyone.filter(it => it.subscriber.renews_on == 3))
+}
