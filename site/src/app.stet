@@ -1,3 +1,4 @@
+import widgets/toasts
 import widgets/tooltips
 import ./state/playback
 import ./state/selection
@@ -29,6 +30,7 @@ view Page() {
     if selection.subscriber_id is some(id) {
       <Timeline recovery={settings.june.recoveries[id]} today={playback.today}/>
     }
+    <toasts.ToastList/>
     <tooltips.Tooltips/>
   </div>
 }

@@ -1,8 +1,10 @@
 // The days on which the payment processor is down.
+import json { Json }
 import ./calendar { Day, JuneDay, date, days_in_month }
 
 // There's a bit for each day of June, so that thousands of renewals can each keep a copy.
 pub data Outages { bits: u32 = 0 }
+pub Outages is Json
 
 // One unbroken run of days.
 pub data Outage { key first: JuneDay, last: JuneDay }

@@ -1,4 +1,5 @@
 // What the billing team can adjust. Every number of days here counts only days with no outage.
+import json { Json }
 
 pub type Count = Int where 0 <= it <= 6
 pub type Gap = Int where 1 <= it <= 7
@@ -13,6 +14,8 @@ pub data Policy {
   reminder_gap: Gap = 2,
   grace_days: Grace = 7,
 }
+
+pub Policy is Json
 
 // The numbers in a policy, each of which gets a slider.
 pub table Knob | title: Str          | least: Int | most: Int | is_days: Bool {

@@ -1,4 +1,5 @@
 // The policy's controls, under what it's forecast to earn.
+import widgets/toasts
 import ../billing/policy { Knob, Policy }
 import ../simulation/forecast { Forecast, charge_fee, late_day_percent, reminder_cost }
 import ../simulation/month { Month }
@@ -6,15 +7,19 @@ import ../state/settings
 import ./format { dollars, gain }
 import ./knob_advice { GainBars, Suggestion }
 
+action reset() {
+  restart if running
+
+  tuned = copy settings.chosen_policy
+  settings.set_policy(Policy {})
+  if await toasts.show_with_button("The policy was reset.", "Undo") { settings.set_policy(tuned) }
+}
+
 pub view PolicyPanel() {
   <section class="panel policy">
     <header>
       <h2>"Policy"</h2>
-      <button
-        class="ghost small"
-        disabled={settings.chosen_policy == Policy {}}
-        on.click={settings.set_policy(Policy {})}
-      >
+      <button class="ghost small" disabled={settings.chosen_policy == Policy {}} on.click={reset()}>
         "Reset policy"
       </button>
     </header>

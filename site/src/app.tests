@@ -1,0 +1,41 @@
+import test_tabs { css, open_blank_tab, open_tab, wait }
+import ./views/driver { expect_board_on, inject }
+
+with test_tabs
+
+test "the policy and the outages outlast a reload" {
+  tab = open_tab("/")
+  tab.type("Grace period", "12")
+  inject(tab, 3, 4)
+  tab.reload()
+  expect tab.value("Grace period") == "12"
+  expect tab.texts(css(".outages li")) == ["Down June 3–4"]
+}
+
+test "two tabs keep each other's changes" {
+  (first, second) = (open_tab("/"), open_tab("/"))
+  first.click("Outage on June 3")
+  second.click("Outage on June 9")
+  first.type("Retries", "5")
+  second.type("Reminders", "4")
+  wait(100ms)
+  for tab in [first, second] {
+    expect tab.texts(css(".outages li")) == ["Down June 3", "Down June 9"]
+    expect tab.value("Retries") == "5" and tab.value("Reminders") == "4"
+  }
+}
+
+test "a saved policy that's out of range gives way to the starting one" {
+  tab = open_blank_tab()
+  tab.store(:local, "policy", `{"grace_days": 0}`)
+  tab.visit("/")
+  expect_board_on(tab, 18)
+}
+
+test "a reset can be undone" {
+  tab = open_tab("/")
+  tab.type("Grace period", "12")
+  tab.click("Reset policy")
+  tab.click("Undo")
+  expect tab.value("Grace period") == "12"
+}
