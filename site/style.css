@@ -2,7 +2,8 @@
 
 @palette { color: #0f766e; gray: cool }
 
-:root { --radius: 8px; --font-size: 14px }
+:root { --background: var(--card); --radius: 8px; --font-size: 14px }
+html { scroll-padding-top: 9rem }
 html, body { background: var(--sidebar) }
 h2 { margin: 0; font-size: 1.05rem }
 h3 { margin: 0; font-size: 0.9rem }

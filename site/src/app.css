@@ -9,11 +9,19 @@
 }
 
 aside, main { display: grid; grid-template-columns: minmax(0, 1fr); gap: 0.8rem }
+
+/* In a short window, the sidebar scrolls until its foot shows and only then sticks. */
+aside { position: sticky; top: min(1rem, 100vh - 58rem) }
+
 hgroup { padding-inline: 0.3rem }
 h1 { font-size: 1.4rem; letter-spacing: -0.025em }
 hgroup p { font-size: 0.86rem }
 
 @media (max-width: 1040px) {
   .console { grid-template-columns: minmax(0, 1fr); gap: 0.8rem; padding: 0.7rem }
+
+  /* In one column, the charts come before the long list of sliders. */
   aside, main { display: contents }
+  .console :global(.policy) { order: 1 }
+  .console :global(.records) { order: 2 }
 }

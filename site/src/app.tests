@@ -39,3 +39,18 @@ test "a reset can be undone" {
   tab.click("Undo")
   expect tab.value("Grace period") == "12"
 }
+
+test "the page fits a phone, and keeps today's column in view" {
+  tab = open_tab("/")
+  tab.resize(390, 800)
+  tab.type("Day shown", "28")
+  wait(100ms)
+  expect not tab.overflows_horizontally(css("html"))
+  column = tab.bounding_box(css(".dots .today"))
+  expect 0.0 < column.x and column.x + column.width < 390.0
+}
+
+test "the page stands up to random use" {
+  set_time_limit(120s)
+  open_tab("/").run_random_steps(60)
+}

@@ -32,5 +32,11 @@
   font-size: 0.8rem;
 }
 
-.legend li { display: flex; justify-content: space-between; margin: 0; color: var(--muted-foreground) }
+.legend li {
+  display: flex;
+  justify-content: space-between;
+  margin: 0;
+  color: var(--muted-foreground);
+}
+
 .legend b { color: var(--foreground); font-variant-numeric: tabular-nums }

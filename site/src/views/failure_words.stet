@@ -19,8 +19,8 @@ pub fn treatment(failure: Stage, policy: Policy) -> Text {
       "Retried on payday, then {repeats(policy.retries - 1, policy.funds_gap)}."
     :short_of_funds => "Retried {repeats(policy.retries, policy.funds_gap)}."
     :bank_hold => "Retried {repeats(policy.retries, policy.hold_gap)}."
-    :expired_card if asks => "Never retried. Waits for a reissue, and asks for a new card."
-    :expired_card => "Never retried. Waits for a reissue."
+    :expired_card if asks => "Never retried. Awaits a reissue, or a new card."
+    :expired_card => "Never retried. Awaits a reissue."
     :closed_card if asks => "Never retried. Asks for a new card."
     :closed_card => "Never retried."
     :unknown => "Checked first, and resent only if it never arrived."

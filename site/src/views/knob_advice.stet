@@ -1,6 +1,6 @@
 // What the other settings of one slider would do to the net revenue.
 import ../billing/policy { Knob }
-import ../simulation/what_if { best }
+import ../simulation/what_if { Trial, best }
 import ../state/advice
 import ../state/settings
 import ./format { gain }
@@ -23,8 +23,16 @@ pub view GainBars(knob: Knob) {
 }
 
 pub view Suggestion(knob: Knob) {
-  trial = best(advice.trials.get(knob) else []) else return
+  tried = advice.trials.get(knob) else return
 
+  if best(tried) is some(trial) {
+    <Offer knob={knob} trial={trial}/>
+  } else {
+    <small class="at-best" class.stale={advice.is_stale}>"At its best"</small>
+  }
+}
+
+view Offer(knob: Knob, trial: Trial) {
   <button
     class="plain suggestion"
     disabled={advice.is_stale}

@@ -1,4 +1,4 @@
-.outage-form { gap: 0.5rem; padding-block: 0.9rem 0.6rem }
+.outage-form { --primary: #7c55e6; --ring: #7c55e6; gap: 0.5rem; padding-block: 0.9rem 0.6rem }
 header { display: flex; align-items: baseline; justify-content: space-between }
 output { font-weight: 600; font-variant-numeric: tabular-nums }
 

@@ -1,5 +1,5 @@
 // What has become of the failed renewals, by kind of failure and by day.
-import extra/data_table { Column, column }
+import extra/data_table { Column, Query, column }
 import ../billing/calendar { Day, date }
 import ../simulation/reports { Outcomes, day_rows, failure_rows }
 import ../simulation/stage { Stage }
@@ -42,12 +42,19 @@ pub view FailureTable(on.pick: Stage) {
 }
 
 pub view DayTable(on.pick: Day) {
+  var query = Query { page_size: 10 }
   live columns = [column("day", "Due"), column("renewals", "Renewals")] + outcome_columns()
   live rows = day_rows(settings.june, playback.today)
-  live table =
-    data_table.table(@rows, row => "{row.day}", @columns, default_sort: "-day", is_paged: false)
+  live table = data_table.table(
+    @rows,
+    row => "{row.day}",
+    @columns,
+    @query,
+    default_sort: "-day",
+    on.query: @query = value,
+  )
 
-  <data_table.Table table={@table} label="Days" style.max-height="28rem">
+  <data_table.Table table={@table} label="Days">
     view cell(row, field) {
       match field {
         "day" => <button class="link row-link" on.click={on.pick(row.day)}>{date(row.day)}</button>
@@ -56,6 +63,7 @@ pub view DayTable(on.pick: Day) {
       }
     }
   </data_table.Table>
+  <data_table.Footer class="pager" table={@table}/>
 }
 
 view OutcomeBar(outcomes: Outcomes) {

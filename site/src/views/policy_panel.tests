@@ -69,5 +69,6 @@ test "a suggestion earns what it promised, and can't be taken while it's out of 
   expect tab.is_disabled(css(".knob-reminders .suggestion"))
   wait(1s)
   expect tab.count(offer) == 0 and tab.count(css(".knob-grace_days .up")) == 0
+  expect tab.texts(css(".knob-grace_days small")) == ["At its best"]
   expect tab.is_enabled(css(".knob-reminders .suggestion"))
 }

@@ -17,14 +17,29 @@
 /* The browser's own slider lies unseen over the chart, and gives it dragging and the arrow keys. */
 .scrubber { position: relative; border-radius: 3px }
 .scrubber:has(:focus-visible) { outline: 2px solid var(--ring); outline-offset: 3px }
-.scrubber input { position: absolute; inset: 0; width: 100%; height: 100%; margin: 0; opacity: 0; cursor: ew-resize }
+
+.scrubber input {
+  position: absolute;
+  inset: 0;
+  width: 100%;
+  height: 100%;
+  margin: 0;
+  opacity: 0;
+  cursor: ew-resize;
+}
 
 .backlog { display: block; width: 100%; height: 3.6rem }
 .backlog path { stroke: var(--stage); stroke-width: 8 }
 .future { fill: var(--card); opacity: 0.72 }
 .now { fill: none; stroke: var(--foreground); stroke-width: 2; vector-effect: non-scaling-stroke }
 
-.axis { display: flex; justify-content: space-between; margin: 0.2rem 0 0; color: var(--muted-foreground); font-size: 0.75rem }
+.axis {
+  display: flex;
+  justify-content: space-between;
+  margin: 0.2rem 0 0;
+  color: var(--muted-foreground);
+  font-size: 0.75rem;
+}
 
 @media (max-width: 600px) {
   .transport { grid-template-columns: minmax(0, 1fr) }
