@@ -50,7 +50,7 @@ fn lookup_line(day: Day, outcome: Outcome?, recovery: Recovery) -> Line {
   finding = if outcome is none { "still unknown" } else { "it {verdict(outcome)}" }
   detail = match outcome {
     none => "The processor can't say yet, so nothing is retried."
-    some(:approved) => "The money was taken the first time, so there's no second charge."
+    some(:approved) => "It took the money after all, so it isn't sent again."
     else => explain_outcome(outcome, recovery)
   }
 

@@ -35,6 +35,12 @@ test "a timeout is checked before anything else is done" {
   ]
 }
 
+test "a timeout that took the money says so" {
+  expect story_of(3)[1..] == [
+    "3: Checked the charge: it went through. It took the money after all, so it isn't sent again.",
+  ]
+}
+
 test "a renewal that falls due in an outage says that it's held" {
   expect story_of(5, Outages.between(2, 6)) == [
     "4: Processor down through June 6. The renewal is held back. No grace is used.",
