@@ -45,7 +45,11 @@ pub type Renewal {
   // No day of an outage is counted against the grace period, and no other day is counted twice.
   claim every day in @grace_spent { not @outages.is_down(day) }
   claim every i in 1..@grace_spent.size { @grace_spent[i - 1] < @grace_spent[i] }
+  // Grace only runs after the console has been told of a decline.
   claim every day in @grace_spent { @first_declined_on is some(start) and start < day }
+  claim if @first_declined_on is some(start) {
+    any attempt in @attempts { was_declined_on(attempt, start) }
+  }
   // Nobody is canceled with grace left, or while a charge may have taken their money.
   claim if @canceled_on is some(end) {
     @grace_spent.size >= @grace_days and every day in @grace_spent { day <= end }
@@ -56,6 +60,10 @@ pub type Renewal {
 
 spec fn has_failed(attempt: Attempt) -> Bool {
   attempt.answer is some(answer) and answer.outcome != :approved
+}
+
+spec fn was_declined_on(attempt: Attempt, day: Day) -> Bool {
+  attempt.answer is some(answer) and answer.outcome is :declined(_) and answer.day == day
 }
 
 spec fn may_follow(earlier: Attempt, card: Card) -> Bool {

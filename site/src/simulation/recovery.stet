@@ -32,6 +32,10 @@ pub type Recovery {
   // The console's books agree with the processor's, so its rules hold for the real charges.
   claim @ledger.charges.size == @renewal.attempts.size
   claim every i in 0..@ledger.charges.size { agrees(@renewal.attempts[i], @ledger.charges[i]) }
+  // A card that works is never declined.
+  claim if @subscriber.luck.trouble == :no_trouble {
+    every charge in @ledger.charges { charge.outcome is not :declined(_) }
+  }
 
 spec fn agrees(attempt: Attempt, charge: Charge) -> Bool {
   is_same_answer = match attempt.answer {
@@ -65,6 +69,8 @@ spec fn leaves_dead_cards_alone(charges: [Charge]) -> Bool {
 // The slowest renewal is held until July 1, times out, is declined, and then uses all of its grace.
 pub fn last_day(policy: Policy) -> Day { days_in_month + 1 + max_lookup_days + policy.grace_days }
 
+// These claims are about what the processor really did. Some follow from the types' claims alone,
+// and are repeated here so that all the promises to a subscriber are in one place.
 pub fn follow(subscriber: Subscriber, policy: Policy, outages: Outages) -> Recovery {
   // Nobody is charged twice.
   claim result.ledger.charges.count(it => it.outcome == :approved) <= 1
@@ -76,6 +82,9 @@ pub fn follow(subscriber: Subscriber, policy: Policy, outages: Outages) -> Recov
   claim if result.renewal.canceled_on is not none {
     every charge in result.ledger.charges { charge.outcome != :approved }
   }
+
+  // No outage or timeout, however long, cancels someone whose card works.
+  claim if subscriber.luck.trouble == :no_trouble { result.renewal.canceled_on is none }
 
   // The renewal's own claims about grace are about this policy and these outages.
   claim result.renewal.grace_days == policy.grace_days and result.renewal.outages == outages
