@@ -18,15 +18,20 @@ pub view DotField(month: Month, today: Day, on.pick: Size) {
     if dots.nearest(@placed, x, y) is some(dot) { on.pick(dot.id) }
   }
 
-  <div class="field" class.pointing={@hovered is not none}>
+  // The dots are a shortcut for the pointer. The keyboard reaches the same timelines by the table.
+  <div
+    class="field"
+    class.pointing={@hovered is not none}
+    role="presentation"
+    on.pointermove={@pointer = position_of(event)}
+    on.pointerleave={@pointer = none}
+    on.click={pick(event)}
+  >
     <svg
       class="dots"
       viewBox="0 0 {dots.width} {dots.height}"
       role="img"
       aria-label="Each day's renewals, as they stand on {date(today)}"
-      on.pointermove={@pointer = position_of(event)}
-      on.pointerleave={@pointer = none}
-      on.click={pick(event)}
     >
       for outage in month.outages.list() {
         <Band class="outage" first={outage.first} days={outage.days()}/>
