@@ -16,6 +16,11 @@ pub fn Fate.is_late(self) -> Bool { @ends_on > @subscriber.renews_on }
 
 pub fn Fate.is_open_on(self, day: Int) -> Bool { @subscriber.renews_on <= day < @ends_on }
 
+pub fn Fate.is_unknown_on(self, day: Int) -> Bool {
+  luck = @subscriber.luck
+  luck.first_charge_times_out and day < @subscriber.renews_on + luck.lookup_days
+}
+
 pub fn Fate.is_recovered_by(self, day: Int) -> Bool { @is_paid and @is_late() and @ends_on <= day }
 
 pub fn Fate.is_canceled_by(self, day: Int) -> Bool { not @is_paid and @ends_on <= day }

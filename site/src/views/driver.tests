@@ -1,7 +1,8 @@
 // Steps and checks that the page tests share.
 import test_tabs { BrowserTab, css }
 import ../billing/policy { Policy }
-import ../model { fates, worth }
+import ../model { Fate, fates, worth }
+import ../simulation/stage { Stage }
 
 pub fn dot_count(tab: BrowserTab, stage: Str) -> Int {
   path = tab.attribute(css(".dots .stage-{stage}"), "d") else panic("there's no such path")
@@ -27,11 +28,24 @@ pub fn expect_board_on(tab: BrowserTab, day: Int, chosen: Policy = Policy {}) {
     "{canceled.size}",
     "{worth(canceled)} lost",
   ]
-  expect dot_count(tab, "paid") == on_time
-  expect dot_count(tab, "recovered") == recovered.size
-  expect dot_count(tab, "canceled") == canceled.size
-  expect dot_count(tab, "upcoming") == everyone.size - due.size
-  expect tab.texts(css(".legend li")).has("Bank hold {dot_count(tab, "bank_hold")}")
+
+  counts = [on_time, recovered.size]
+    + open_counts(open, day)
+    + [0, canceled.size, everyone.size - due.size]
+  expect Stage.all.map(it => dot_count(tab, it.name)) == counts
+  expect tab.texts(css(".legend b")) == counts.map(it => it.with_commas())
+}
+
+// Counts the four kinds of decline and then the unknown outcomes, as the legend lists them.
+fn open_counts(open: [Fate], day: Int) -> List<Int> {
+  troubles = open.filter(it => not it.is_unknown_on(day)).map(it => it.subscriber.luck.trouble)
+  [
+    troubles.count(it => it is :short_of_funds(_)),
+    troubles.count(it => it is :bank_hold(_)),
+    troubles.count(it => it is :expired_card(_)),
+    troubles.count(it => it is :closed_card),
+    open.size - troubles.size,
+  ]
 }
 
 pub fn date_shown(tab: BrowserTab) -> Text { tab.texts(css(".transport .date")).join("") }

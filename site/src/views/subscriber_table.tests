@@ -42,3 +42,12 @@ test "opening a timeline stops the playback" {
   wait(5s)
   expect tab.is_visible("On June 18")
 }
+
+test "what happens on the day that's shown is in the past, and not still to come" {
+  tab = open_tab("/")
+  tab.click("Subscribers")
+  tab.type("Day shown", "1")
+  tab.click(fates().filter(it => not it.is_late())[0].subscriber.name)
+  expect tab.texts(css(".past strong")) == ["The renewal went through"]
+  expect tab.count(css(".later")) == 0
+}
