@@ -1,25 +1,40 @@
-// A second opinion for the tests. It works out how each renewal ends in a month with no outage by
-// arithmetic on dates, and shares no code with the simulation.
-import ./billing/policy { Policy }
-import ./simulation/recovery
+// A second opinion for the tests, which shares no logic with the simulation. That one steps through
+// the days. This one works out the date of each charge as if no new card would come, then dates the
+// reminders around those, and last cuts both short where a new card turns up.
 import ./billing/outages { Outages }
+import ./billing/policy { Policy }
+import ./billing/renewal { Outcome }
 import ./world/population
 import ./world/subscriber { Subscriber }
 
-pub data Fate { subscriber: Subscriber, ends_on: Int, is_paid: Bool }
+pub data Sent { day: Int, heard_on: Int, outcome: Outcome, is_new_card: Bool }
 
-pub fn fates(policy: Policy = Policy {}) -> List<Fate> {
-  population.generate(population.usual_seed).map(it => fate_of(it, policy))
+pub data Fate {
+  subscriber: Subscriber,
+  ends_on: Int,
+  is_paid: Bool,
+  charges: List<Sent>,
+  reminders: List<Int>,
+  grace: List<Int>,
+  new_card_on: Int?,
+}
+
+// `down` lists the days on which the processor is down.
+pub fn fates(policy: Policy = Policy {}, down: [Int] = []) -> List<Fate> {
+  population.generate(population.usual_seed).map(it => fate_of(it, policy, down))
+}
+
+pub fn outages_on(down: [Int]) -> Outages {
+  var outages = Outages {}
+  for day in down { outages.set(day, true) }
+  outages
 }
 
 pub fn Fate.is_late(self) -> Bool { @ends_on > @subscriber.renews_on }
 
 pub fn Fate.is_open_on(self, day: Int) -> Bool { @subscriber.renews_on <= day < @ends_on }
 
-pub fn Fate.is_unknown_on(self, day: Int) -> Bool {
-  luck = @subscriber.luck
-  luck.first_charge_times_out and day < @subscriber.renews_on + luck.lookup_days
-}
+pub fn Fate.is_unknown_on(self, day: Int) -> Bool { is_in_doubt(@charges, day) }
 
 pub fn Fate.is_recovered_by(self, day: Int) -> Bool { @is_paid and @is_late() and @ends_on <= day }
 
@@ -29,62 +44,142 @@ pub fn worth(group: [Fate]) -> Text {
   "${group.sum(it => it.subscriber.plan.price.units / 100).with_commas()}"
 }
 
-fn fate_of(subscriber: Subscriber, policy: Policy) -> Fate {
-  (luck, due) = (subscriber.luck, subscriber.renews_on)
-  heard_on = due + if luck.first_charge_times_out { luck.lookup_days } else { 0 }
-  asked_on = if luck.timeouts_arrive { due } else { heard_on }
-  good_from = match luck.trouble {
-    :no_trouble => due
-    :short_of_funds(days) | :bank_hold(days) => due + days
-    else => 1000
+type Case { who: Subscriber, policy: Policy, down: [Int] }
+
+pub fn fate_of(subscriber: Subscriber, policy: Policy, down: [Int]) -> Fate {
+  case = Case { who: subscriber, policy, down }
+  var charges = case.first_card_charges()
+  grace = case.grace_days(charges)
+  var ends_on = paid_on(charges) else grace[policy.grace_days - 1]
+  var reminders = case.reminder_days(charges).filter(day => day <= ends_on)
+
+  new_card_on = case.new_card_days(charges, reminders).filter(day => day <= ends_on).min()
+  if new_card_on is some(arrival) {
+    reminders.retain(day => day < arrival)
+    charges.retain(it => it.day < arrival)
+    if paid_on(charges) is none {
+      charges += case.deliver(max(arrival, charges[charges.size - 1].heard_on), true)
+    }
+
+    ends_on = charges[charges.size - 1].heard_on
   }
 
-  if asked_on >= good_from { return Fate { subscriber, ends_on: heard_on, is_paid: true } }
-
-  deadline = heard_on + policy.grace_days
-  var chances = retry_days(subscriber, policy, asked_on, heard_on).filter(day => day >= good_from)
-  if luck.trouble == :expired_card(true) { chances.push(heard_on + 2) }
-  if reply_delay(subscriber, policy) is some(days) { chances.push(heard_on + days) }
-  paid_on = chances.min() else 1000
-  Fate { subscriber, ends_on: min(paid_on, deadline), is_paid: paid_on <= deadline }
+  Fate {
+    subscriber,
+    ends_on,
+    is_paid: paid_on(charges) is not none,
+    charges,
+    reminders,
+    grace: grace.filter(day => day < (new_card_on else far_off)),
+    new_card_on,
+  }
 }
 
-fn retry_days(subscriber: Subscriber, policy: Policy, asked_on: Int, heard_on: Int) -> List<Int> {
-  is_short = subscriber.luck.trouble is :short_of_funds(_)
-  gap = if is_short { policy.funds_gap } else { policy.hold_gap }
-  payday = subscriber.renews_on + subscriber.days_to_payday
-  waits = is_short and policy.waits_for_payday and asked_on < payday
-  first = if waits { max(payday, heard_on) } else { heard_on + gap }
-  List.filled_by(policy.retries, i => min(first + i * gap, heard_on + policy.grace_days))
+// No renewal takes this many days.
+const far_off = 60
+
+fn paid_on(charges: [Sent]) -> Int? { charges.first_where(it => it.outcome == :approved)?.heard_on }
+
+fn declined_on(charges: [Sent]) -> Int? {
+  charges.first_where(it => it.outcome is :declined(_))?.heard_on
 }
 
-fn reply_delay(subscriber: Subscriber, policy: Policy) -> Int? {
-  habit = try subscriber.luck.habit
-  needed = max(habit.reminders_needed, 1)
-  if needed > policy.reminders or (needed > 1 and policy.reminder_gap < habit.patience) {
-    return none
+fn is_in_doubt(charges: [Sent], day: Int) -> Bool { charges.any(it => it.day <= day < it.heard_on) }
+
+fn Case.days_up_from(self, first: Int) -> List<Int> {
+  List.filled_by(far_off, i => first + i).filter(day => not @down.has(day))
+}
+
+// The days that end with the processor up, and the bill known to be unpaid.
+fn Case.days_owing(self, charges: [Sent]) -> List<Int> {
+  first = declined_on(charges) else return []
+  end = paid_on(charges) else far_off
+  @days_up_from(first).filter(day => day < end and not is_in_doubt(charges, day))
+}
+
+fn Case.grace_days(self, charges: [Sent]) -> List<Int> {
+  var days = @days_owing(charges).filter(day => day != declined_on(charges))
+  days.truncate(@policy.grace_days)
+  days
+}
+
+fn Case.first_card_charges(self) -> List<Sent> {
+  var charges = @deliver(@who.renews_on, false)
+  for _ in 0..@policy.retries {
+    day = @retry_day(charges) else break
+    charges += @deliver(day, false)
   }
 
-  gaps = if subscriber.luck.trouble is :bank_hold(_) { needed } else { needed - 1 }
-  gaps * policy.reminder_gap + habit.reply_days
+  charges
 }
 
-fn expect_same(fate: Fate, policy: Policy) {
-  followed = recovery.follow(fate.subscriber, policy, Outages {})
-  expect fate.ends_on == fate.subscriber.renews_on + followed.stages.size - 1
-  expect fate.is_paid == (followed.renewal.standing() == :paid)
-}
-
-test "the simulation agrees with the model for anyone" (subscriber: Subscriber, policy: Policy) {
-  expect_same(fate_of(subscriber, policy), policy)
-}
-
-test "the simulation agrees with the model for the page's subscribers" {
-  policy = Policy {
-    retries: each(1, 4),
-    waits_for_payday: each(true, false),
-    grace_days: each(1, 14),
+fn Case.retry_day(self, charges: [Sent]) -> Int? {
+  latest = charges[charges.size - 1]
+  payday = @who.renews_on + @who.days_to_payday
+  planned = match latest.outcome {
+    :declined(:short_of_funds) if @policy.waits_for_payday and latest.day < payday => payday
+    :declined(:short_of_funds) => @days_up_from(latest.heard_on)[@policy.funds_gap - 1] + 1
+    :declined(:bank_hold) => @days_up_from(latest.heard_on)[@policy.hold_gap - 1] + 1
+    else => return none
   }
 
-  for fate in fates(policy) { expect_same(fate, policy) }
+  // The last chance comes on the morning after the last day of grace but one, outage or not.
+  days = [try declined_on(charges)] + @grace_days(charges)
+  if latest.day == days[@policy.grace_days] { return none }
+  max(latest.heard_on, min(planned, days[@policy.grace_days - 1] + 1))
+}
+
+// Sends a charge as soon as no outage holds it, and again each time that it's found to be lost.
+fn Case.deliver(self, from: Int, is_new_card: Bool) -> List<Sent> {
+  luck = @who.luck
+  var charges = List<Sent>(), day = from
+  loop {
+    if @down.has(day - 1) { day = @days_up_from(day)[0] }
+    is_very_first = from == @who.renews_on and charges.is_empty()
+    is_silent = @down.has(day) or (is_very_first and luck.first_charge_times_out)
+    heard_on = if is_silent { @days_up_from(day + luck.lookup_days)[0] } else { day }
+    is_lost = is_silent and not luck.timeouts_arrive
+    outcome = if is_lost { Outcome.not_received } else { @bank_answer(day, is_new_card) }
+    charges.push(Sent { day, heard_on, outcome, is_new_card })
+    if not is_lost { return charges }
+    day = heard_on
+  }
+}
+
+fn Case.bank_answer(self, day: Int, is_new_card: Bool) -> Outcome {
+  match @who.luck.trouble {
+    _ if is_new_card => :approved
+    :short_of_funds(days) if day < @who.renews_on + days => :declined(:short_of_funds)
+    :bank_hold(days) if day < @who.renews_on + days => :declined(:bank_hold)
+    :expired_card(_) => :declined(:expired_card)
+    :closed_card => :declined(:closed_card)
+    else => :approved
+  }
+}
+
+fn Case.reminder_days(self, charges: [Sent]) -> List<Int> {
+  start = declined_on(charges) else return []
+  first_wait = if @who.luck.trouble is :bank_hold(_) { @policy.reminder_gap } else { 0 }
+  var days = List<Int>(), earliest = @days_up_from(start)[first_wait]
+  owing = @days_owing(charges)
+  for _ in 0..@policy.reminders {
+    day = owing.first_where(it => it >= earliest) else break
+    days.push(day)
+    earliest = @days_up_from(day)[@policy.reminder_gap]
+  }
+
+  days
+}
+
+// Banks and people go by the calendar, and don't wait for the processor.
+fn Case.new_card_days(self, charges: [Sent], reminders: [Int]) -> List<Int> {
+  start = declined_on(charges) else return []
+  var days: List<Int> = if @who.luck.trouble == :expired_card(true) { [start + 2] } else { [] }
+  habit = @who.luck.habit else return days
+  noticed = reminders.filter(day => not reminders.any(it => day - habit.patience < it < day))
+  if noticed.get(max(habit.reminders_needed, 1) - 1) is some(day) {
+    days.push(day + habit.reply_days)
+  }
+
+  days
 }

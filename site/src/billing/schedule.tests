@@ -63,3 +63,8 @@ test "a bank's hold gets time to lift before the first reminder" {
   held = declined_on_10th(:bank_hold)
   expect [10, 11, 12].filter(day => is_reminder_due(held, usual, [], day)) == [12]
 }
+
+test "the days of an outage don't count toward the gap between reminders" {
+  expired = declined_on_10th(:expired_card, Outages.between(11, 14))
+  expect [14, 15, 16].filter(day => is_reminder_due(expired, usual, [10], day)) == [16]
+}

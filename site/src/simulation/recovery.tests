@@ -1,5 +1,8 @@
+import ../billing/calendar { JuneDay }
 import ../billing/outages { Outage }
+import ../model { Fate, fate_of, fates, outages_on }
 import ../world/subscriber { Habit, Luck }
+import ./samples { hard_cases }
 
 fn follow_ada(luck: Luck, outages: Outages = Outages {}) -> Recovery {
   ada = Subscriber { id: 0, name: "Ada", renews_on: 10, days_to_payday: 5, luck }
@@ -63,4 +66,51 @@ test "every renewal is settled, and an outage cancels nobody" (
   calm = follow(subscriber, policy, Outages {}).renewal
   expect stormy.is_settled() and calm.is_settled()
   expect calm.standing() == :canceled or stormy.standing() == :paid
+}
+
+fn expect_same(fate: Fate, followed: Recovery) {
+  expect followed.ledger.charges == fate.charges.map(it => Charge {
+    day: it.day,
+    card: if it.is_new_card { 1 } else { 0 },
+    outcome: it.outcome,
+    told_on: it.heard_on,
+  })
+
+  expect followed.reminders == fate.reminders
+  expect followed.renewal.grace_spent == fate.grace
+  expect followed.renewal.standing() == if fate.is_paid { :paid } else { :canceled }
+  expect fate.subscriber.renews_on + followed.days_late() == fate.ends_on
+}
+
+test "each charge, reminder and day of grace is the model's, for anyone" (
+  who: Subscriber,
+  chosen: Policy,
+  days: List<JuneDay>,
+) {
+  down = days.map(day => Int(day))
+  expect_same(fate_of(who, chosen, down), follow(who, chosen, outages_on(down)))
+}
+
+test "each charge, reminder and day of grace is the model's, in hard cases" (seed: u16) {
+  for case in hard_cases(seed) {
+    expect_same(fate_of(case.who, case.policy, case.down), case.follow())
+  }
+}
+
+test "each charge, reminder and day of grace is the model's, for the page's subscribers" {
+  chosen = each(
+    Policy {},
+    Policy { retries: 5, hold_gap: 2, reminders: 5, reminder_gap: 3, grace_days: 14 },
+  )
+  down = [4, 6, 11, 12, 13, 14, 20, 21, 30]
+  for fate in fates(chosen, down) {
+    expect_same(fate, follow(fate.subscriber, chosen, outages_on(down)))
+  }
+}
+
+test "an outage cancels nobody, in hard cases" (seed: u16) {
+  for case in hard_cases(seed) {
+    calm = follow(case.who, case.policy, Outages {}).renewal
+    expect calm.standing() == :canceled or case.follow().renewal.standing() == :paid
+  }
 }

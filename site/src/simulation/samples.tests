@@ -7,10 +7,13 @@
 //   Dev   $29, June 2   times out, and is found on June 3 to have paid.
 //   Eve   $12, June 2   times out, is found on June 3 to have an expired card, and pays on June 5.
 //   Finn  $79, June 4   pays on time.
+import random { Rng }
 import ../billing/outages { Outages }
 import ../billing/policy { Policy }
-import ../world/subscriber { Luck, Subscriber }
+import ../model { outages_on }
+import ../world/subscriber { Habit, Luck, Plan, Subscriber, Trouble }
 import ./month { Month }
+import ./recovery { Recovery }
 
 const short = Luck { trouble: :short_of_funds(4) }
 const closed = Luck { trouble: :closed_card }
@@ -28,4 +31,71 @@ pub const six_subscribers: List<Subscriber> = [
 
 pub fn sample_month(outages: Outages = Outages {}) -> Month {
   Month(six_subscribers, Policy {}, outages)
+}
+
+pub data HardCase { who: Subscriber, policy: Policy, down: List<Int> }
+
+pub fn HardCase.follow(self) -> Recovery { recovery.follow(@who, @policy, outages_on(@down)) }
+
+// Generated values seldom bring a retry, a reminder, a new card and an outage within days of each
+// other. These mostly do.
+pub fn hard_cases(seed: Int) -> List<HardCase> {
+  var rng = random.new(seed), cases = List<HardCase>()
+  for id in 0..100 {
+    share_down = rng.float() * 0.6
+    var down = List<Int>()
+    for day in 1..=30 {
+      if rng.chance(share_down) { down.push(day) }
+    }
+
+    cases.push(HardCase { who: draw_unlucky(edit rng, id), policy: draw_policy(edit rng), down })
+  }
+
+  cases
+}
+
+fn draw_unlucky(edit rng: Rng, id: Size) -> Subscriber {
+  trouble: Trouble = match rng.below(10) {
+    0..=3 => :short_of_funds(rng.between(1, 20))
+    4..=6 => :bank_hold(rng.between(1, 20))
+    7 => :expired_card(rng.chance(0.5))
+    8 => :closed_card
+    else => :no_trouble
+  }
+
+  habit = Habit {
+    reminders_needed: rng.between(1, 4),
+    reply_days: rng.between(1, 4),
+    patience: rng.between(1, 4),
+  }
+
+  luck = Luck {
+    trouble,
+    first_charge_times_out: rng.chance(0.3),
+    timeouts_arrive: rng.chance(0.5),
+    lookup_days: rng.between(1, 2),
+    habit: if rng.chance(0.5) { habit } else { none },
+  }
+
+  Subscriber {
+    id,
+    name: "Gus",
+    plan: Plan.all[id % 3],
+    renews_on: rng.between(1, 30),
+    days_to_payday: rng.between(1, 14),
+    luck,
+  }
+}
+
+fn draw_policy(edit rng: Rng) -> Policy {
+  longest_grace = if rng.chance(0.5) { 5 } else { 21 }
+  Policy {
+    retries: rng.between(0, 6),
+    waits_for_payday: rng.chance(0.5),
+    funds_gap: rng.between(1, 7),
+    hold_gap: rng.between(1, 7),
+    reminders: rng.between(0, 6),
+    reminder_gap: rng.between(1, 7),
+    grace_days: rng.between(1, longest_grace),
+  }
 }

@@ -1,0 +1,73 @@
+// A second opinion for a month with no outage, which is simple enough to check at a glance. It
+// works out how each renewal ends by arithmetic on dates, and shares no code with the simulation.
+import ./billing/policy { Policy }
+import ./simulation/recovery
+import ./billing/outages { Outages }
+import ./world/population
+import ./world/subscriber { Subscriber }
+
+data Ending { ends_on: Int, is_paid: Bool }
+
+fn ending_of(subscriber: Subscriber, policy: Policy) -> Ending {
+  (luck, due) = (subscriber.luck, subscriber.renews_on)
+  heard_on = due + if luck.first_charge_times_out { luck.lookup_days } else { 0 }
+  asked_on = if luck.timeouts_arrive { due } else { heard_on }
+  good_from = match luck.trouble {
+    :no_trouble => due
+    :short_of_funds(days) | :bank_hold(days) => due + days
+    else => 1000
+  }
+
+  if asked_on >= good_from { return Ending { ends_on: heard_on, is_paid: true } }
+
+  deadline = heard_on + policy.grace_days
+  var chances = retry_days(subscriber, policy, asked_on, heard_on).filter(day => day >= good_from)
+  if luck.trouble == :expired_card(true) { chances.push(heard_on + 2) }
+  if reply_delay(subscriber, policy) is some(days) { chances.push(heard_on + days) }
+  paid_on = chances.min() else 1000
+  Ending { ends_on: min(paid_on, deadline), is_paid: paid_on <= deadline }
+}
+
+fn retry_days(subscriber: Subscriber, policy: Policy, asked_on: Int, heard_on: Int) -> List<Int> {
+  is_short = subscriber.luck.trouble is :short_of_funds(_)
+  gap = if is_short { policy.funds_gap } else { policy.hold_gap }
+  payday = subscriber.renews_on + subscriber.days_to_payday
+  waits = is_short and policy.waits_for_payday and asked_on < payday
+  first = if waits { max(payday, heard_on) } else { heard_on + gap }
+  List.filled_by(policy.retries, i => min(first + i * gap, heard_on + policy.grace_days))
+}
+
+fn reply_delay(subscriber: Subscriber, policy: Policy) -> Int? {
+  habit = try subscriber.luck.habit
+  needed = max(habit.reminders_needed, 1)
+  if needed > policy.reminders or (needed > 1 and policy.reminder_gap < habit.patience) {
+    return none
+  }
+
+  gaps = if subscriber.luck.trouble is :bank_hold(_) { needed } else { needed - 1 }
+  gaps * policy.reminder_gap + habit.reply_days
+}
+
+fn expect_same(subscriber: Subscriber, policy: Policy) {
+  ending = ending_of(subscriber, policy)
+  followed = recovery.follow(subscriber, policy, Outages {})
+  expect ending.ends_on == subscriber.renews_on + followed.stages.size - 1
+  expect ending.is_paid == (followed.renewal.standing() == :paid)
+}
+
+test "with no outage, the ending is as calculated for anyone" (
+  subscriber: Subscriber,
+  policy: Policy,
+) {
+  expect_same(subscriber, policy)
+}
+
+test "with no outage, the ending is as calculated for the page's subscribers" {
+  policy = Policy {
+    retries: each(1, 4),
+    waits_for_payday: each(true, false),
+    grace_days: each(1, 14),
+  }
+
+  for subscriber in population.generate(population.usual_seed) { expect_same(subscriber, policy) }
+}
