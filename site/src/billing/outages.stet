@@ -22,6 +22,11 @@ pub fn Outages.set(edit self, day: JuneDay, is_down: Bool) {
 }
 
 pub fn Outages.set_all(edit self, outage: Outage, is_down: Bool) {
+  claim every day: JuneDay {
+    @is_down(day)
+      == if outage.first <= day <= outage.last { is_down } else { (old self).is_down(day) }
+  }
+
   for day in outage.first..=outage.last { @set(day, is_down) }
 }
 
@@ -35,8 +40,17 @@ pub fn Outages.between(first: JuneDay, last: JuneDay) -> Outages {
 // from the second day does the console know to hold them back.
 pub fn Outages.is_known_down(self, day: Day) -> Bool { @is_down(day) and @is_down(day - 1) }
 
-// Counts the days on which the processor was up, from `start` until the day before `today`.
+// Counts the days on which the processor was up, from `start` until the day before `end`.
+pub spec fn days_up(outages: Outages, start: Day, end: Day) -> Int {
+  decreases end - start
+
+  if end <= start { return 0 }
+  days_up(outages, start, end - 1) + if outages.is_down(end - 1) { 0 } else { 1 }
+}
+
 pub fn Outages.working_days_since(self, start: Day, today: Day) -> Int {
+  claim result == days_up(self, start, today)
+
   var count = 0
   for day in start..today {
     if not @is_down(day) { count += 1 }

@@ -1,5 +1,6 @@
 // Chooses when to charge and when to remind, from nothing but what the console has been told.
 import ./calendar { Day }
+import ./outages { days_up }
 import ./policy { Policy }
 import ./renewal { Decline, Renewal }
 
@@ -25,9 +26,46 @@ fn retries_used(renewal: Renewal) -> Int {
   renewal.attempts.count(it => it.answer?.outcome is some(:declined(_))) - 1
 }
 
+// Only a decline uses up a try, and the first try isn't a retry.
+pub spec fn has_retry_left(renewal: Renewal, policy: Policy) -> Bool {
+  renewal.attempts.count(it => it.answer is some(answer) and answer.outcome is :declined(_))
+    <= policy.retries
+}
+
+spec fn is_time_to_retry(
+  renewal: Renewal,
+  policy: Policy,
+  decline: Decline,
+  payday: Day,
+  today: Day,
+) -> Bool {
+  attempt = renewal.attempts.last() else return false
+  answer = attempt.answer else return false
+  is_last_chance =
+    renewal.grace_spent.size == renewal.grace_days - 1 and renewal.first_declined_on != today
+  days_waited = days_up(renewal.outages, answer.day, today)
+  match decline {
+    :expired_card | :closed_card => false
+    _ if is_last_chance => true
+    :short_of_funds if policy.waits_for_payday and attempt.day < payday => today >= payday
+    :short_of_funds => days_waited >= policy.funds_gap
+    :bank_hold => days_waited >= policy.hold_gap
+  }
+}
+
 // Returns why a charge should go out today, or none if it shouldn't.
 pub fn charge_due(renewal: Renewal, policy: Policy, payday: Day, today: Day) -> Occasion? {
+  spec is_held = renewal.outages.is_down(today) and renewal.outages.is_down(today - 1)
   claim result is none or renewal.may_charge()
+
+  // A first charge, a resend and a new card wait only for an outage, whatever retries are left.
+  claim (result is not none)
+    == (not is_held and match renewal.standing() {
+      :due => true
+      :past_due(decline) => has_retry_left(renewal, policy)
+        and is_time_to_retry(renewal, policy, decline, payday, today)
+      else => false
+    })
 
   if renewal.outages.is_known_down(today) { return none }
   match renewal.standing() {
@@ -58,6 +96,13 @@ pub fn is_reminder_due(renewal: Renewal, policy: Policy, sent: [Day], today: Day
   // Nobody is chased for money that they may have paid, or can't pay today.
   claim if result {
     renewal.standing() is :past_due(_) and not renewal.outages.is_down(today)
+  }
+
+  // On any other day one goes out, if the policy has any left and its gap has passed.
+  claim if renewal.standing() is :past_due(reason) and renewal.first_declined_on is some(start) {
+    gap = if sent.is_empty() and reason != :bank_hold { 0 } else { policy.reminder_gap }
+    has_waited = days_up(renewal.outages, sent.last() else start, today) >= gap
+    renewal.outages.is_down(today) or result == (sent.size < policy.reminders and has_waited)
   }
 
   :past_due(decline) = renewal.standing() else return false
