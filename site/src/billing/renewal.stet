@@ -2,6 +2,7 @@
 // retry policy can break them.
 import ./calendar { Day }
 import ./outages { Outages }
+import ./policy { Grace }
 
 pub table Decline | is_permanent: Bool {
   short_of_funds  | false
@@ -28,7 +29,7 @@ pub data Attempt { day: Day, card: Card, answer: Answer? = none }
 pub type Standing = due | unknown | past_due(Decline) | paid | canceled
 
 pub type Renewal {
-  pub readonly grace_days: Int,
+  pub readonly grace_days: Grace,
   pub readonly outages: Outages,
   pub readonly card: Card = 0,
   pub readonly attempts: List<Attempt> = [],
@@ -57,6 +58,9 @@ pub type Renewal {
   claim if @canceled_on is not none {
     every attempt in @attempts { has_failed(attempt) }
   }
+  // Nor does anybody get more grace than the policy gives.
+  claim @grace_spent.size <= @grace_days
+  claim @grace_spent.size < @grace_days or @canceled_on is not none
 
 spec fn has_failed(attempt: Attempt) -> Bool {
   attempt.answer is some(answer) and answer.outcome != :approved
@@ -75,7 +79,9 @@ spec fn may_follow(earlier: Attempt, card: Card) -> Bool {
   }
 }
 
-pub fn Renewal.new(grace_days: Int, outages: Outages) -> Renewal { Renewal { grace_days, outages } }
+pub fn Renewal.new(grace_days: Grace, outages: Outages) -> Renewal {
+  Renewal { grace_days, outages }
+}
 
 // A renewal is `due` when its card has yet to be heard from: at the start, after a charge that
 // never arrived, and when there's a new card on file.
@@ -129,10 +135,22 @@ pub fn Renewal.replace_card(edit self) { @card += 1 }
 // Grace begins on the day after the first decline. It only runs while the subscriber is the one
 // who's being waited for, so it stands still in an outage and while an outcome is unknown.
 pub fn Renewal.close_day(edit self, today: Day) {
+  claim @grace_spent
+    == if uses_grace(old self, today) { old @grace_spent + [today] } else { old @grace_spent }
+
   if @outages.is_down(today) or @standing() is not :past_due(_) { return }
   start = @first_declined_on else return
   if today <= start or @grace_spent.any(day => day >= today) { return }
 
   @grace_spent.push(today)
   if @grace_spent.size >= @grace_days { @canceled_on = today }
+}
+
+spec fn uses_grace(renewal: Renewal, today: Day) -> Bool {
+  has_begun = renewal.first_declined_on is some(start) and start < today
+  is_new_day = every day in renewal.grace_spent { day < today }
+  has_begun
+    and is_new_day
+    and renewal.standing() is :past_due(_)
+    and not renewal.outages.is_down(today)
 }

@@ -27,9 +27,8 @@ fn retries_used(renewal: Renewal) -> Int {
 }
 
 // Only a decline uses up a try, and the first try isn't a retry.
-pub spec fn has_retry_left(renewal: Renewal, policy: Policy) -> Bool {
+pub spec fn declines_heard(renewal: Renewal) -> Int {
   renewal.attempts.count(it => it.answer is some(answer) and answer.outcome is :declined(_))
-    <= policy.retries
 }
 
 spec fn is_time_to_retry(
@@ -62,7 +61,7 @@ pub fn charge_due(renewal: Renewal, policy: Policy, payday: Day, today: Day) -> 
   claim (result is not none)
     == (not is_held and match renewal.standing() {
       :due => true
-      :past_due(decline) => has_retry_left(renewal, policy)
+      :past_due(decline) => declines_heard(renewal) <= policy.retries
         and is_time_to_retry(renewal, policy, decline, payday, today)
       else => false
     })

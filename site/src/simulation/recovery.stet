@@ -2,10 +2,14 @@
 import ../billing/calendar { Day, days_in_month }
 import ../billing/outages { Outages }
 import ../billing/policy { Policy }
-import ../billing/renewal { Attempt, Outcome, Renewal }
+import ../billing/renewal { Outcome, Renewal }
 import ../billing/schedule { Occasion, Wait }
 import ../world/processor { Charge, Ledger }
 import ../world/subscriber { CardSource, Subscriber, max_lookup_days }
+import ./promises {
+  agrees, could_be_retried, is_unknown_on, leaves_dead_cards_alone, payments, tries_used,
+  waits_for_each_outcome,
+}
 import ./stage { Stage, stage_for }
 
 // An outcome of none is one that the processor didn't report.
@@ -23,6 +27,7 @@ pub data Entry { day: Day, event: Event }
 // All that happens to one renewal. `stages` has an item for each day until it's settled.
 pub type Recovery {
   pub readonly subscriber: Subscriber,
+  pub readonly policy: Policy,
   pub readonly renewal: Renewal,
   pub readonly ledger: Ledger = Ledger {},
   pub readonly reminders: List<Day> = [],
@@ -32,69 +37,69 @@ pub type Recovery {
   // The console's books agree with the processor's, so its rules hold for the real charges.
   claim @ledger.charges.size == @renewal.attempts.size
   claim every i in 0..@ledger.charges.size { agrees(@renewal.attempts[i], @ledger.charges[i]) }
-  // A card that works is never declined.
-  claim if @subscriber.luck.trouble == :no_trouble {
-    every charge in @ledger.charges { charge.outcome is not :declined(_) }
+  claim @renewal.grace_days == @policy.grace_days
+  // Whose renewal it is, and on what terms, never changes.
+  claim every method {
+    @subscriber == old @subscriber
+      and @policy == old @policy
+      and @renewal.outages == old @renewal.outages
   }
-
-spec fn agrees(attempt: Attempt, charge: Charge) -> Bool {
-  is_same_answer = match attempt.answer {
-    some(answer) => charge.outcome == answer.outcome and charge.told_on == answer.day
-    none => charge.told_on is none
+  // Nothing is dated in the future.
+  claim every charge in @ledger.charges {
+    @subscriber.renews_on <= charge.day <= (charge.told_on else charge.day) <= @today()
   }
-
-  attempt.day == charge.day and attempt.card == charge.card and is_same_answer
-}
-
-// No charge goes out until the outcome of each earlier one is known.
-spec fn waits_for_each_outcome(charges: [Charge]) -> Bool {
-  every later in 0..charges.size {
-    every earlier in 0..later {
-      charges[earlier].told_on is some(day) and day <= charges[later].day
+  claim every day in @renewal.grace_spent { day < @today() }
+  // The brief's three rules about charges hold of what the processor really did.
+  claim payments(@ledger.charges) <= 1
+  claim waits_for_each_outcome(@ledger.charges)
+  claim leaves_dead_cards_alone(@ledger.charges)
+  // A card that works is never declined, so no outage or timeout cancels its owner.
+  claim every charge in @ledger.charges {
+    if charge.outcome is :declined(_) {
+      charge.card == 0 and @subscriber.luck.trouble != :no_trouble
     }
   }
-}
-
-// A card that was declined for good isn't tried again.
-spec fn leaves_dead_cards_alone(charges: [Charge]) -> Bool {
-  every later in 0..charges.size {
-    every earlier in 0..later {
-      if charges[earlier].outcome is :declined(:expired_card) | :declined(:closed_card) {
-        charges[earlier].card != charges[later].card
-      }
-    }
+  claim if @subscriber.luck.trouble == :no_trouble { @renewal.canceled_on is none }
+  // Nobody is canceled who has paid, has put a new card on file, or could still be retried.
+  claim if @renewal.canceled_on is some(end) {
+    @renewal.card == 0
+      and not could_be_retried(@ledger.charges, @policy, end)
+      and every charge in @ledger.charges { charge.outcome != :approved }
   }
-}
+  // Grace stands still while an outcome is unknown.
+  claim every day in @renewal.grace_spent {
+    every charge in @ledger.charges { not is_unknown_on(charge, day) }
+  }
+  // Charges are held from an outage's second day, and reminders from its first.
+  claim every charge in @ledger.charges {
+    not (@renewal.outages.is_down(charge.day) and @renewal.outages.is_down(charge.day - 1))
+  }
+  claim every day in @reminders { not @renewal.outages.is_down(day) }
+  // The policy's limits are kept, and a lost charge always leaves room for its resend.
+  claim @reminders.size <= @policy.reminders
+  claim tries_used(@ledger.charges) <= 1 + @policy.retries
+  claim if @ledger.charges.last() is some(Charge { card: 0, outcome: :not_received, .. }) {
+    tries_used(@ledger.charges) <= @policy.retries
+  }
+  // The schedule counts neither a lost charge nor a new card as a try.
+  claim schedule.declines_heard(@renewal) <= tries_used(@ledger.charges)
+
+// This is the day that's being run, or the day after the last.
+spec fn Recovery.today(self) -> Day { @subscriber.renews_on + @stages.size }
 
 // The slowest renewal is held until July 1, times out, is declined, and then uses all of its grace.
 pub fn last_day(policy: Policy) -> Day { days_in_month + 1 + max_lookup_days + policy.grace_days }
 
-// These claims are about what the processor really did. Some follow from the types' claims alone,
-// and are repeated here so that all the promises to a subscriber are in one place.
 pub fn follow(subscriber: Subscriber, policy: Policy, outages: Outages) -> Recovery {
-  // Nobody is charged twice.
-  claim result.ledger.charges.count(it => it.outcome == :approved) <= 1
-
-  claim waits_for_each_outcome(result.ledger.charges)
-  claim leaves_dead_cards_alone(result.ledger.charges)
-
-  // Nobody whose money was taken is canceled.
-  claim if result.renewal.canceled_on is not none {
-    every charge in result.ledger.charges { charge.outcome != :approved }
-  }
-
-  // No outage or timeout, however long, cancels someone whose card works.
-  claim if subscriber.luck.trouble == :no_trouble { result.renewal.canceled_on is none }
-
-  // The renewal's own claims about grace are about this policy and these outages.
+  // The types' own claims are about this subscriber, this policy and these outages.
+  claim result.subscriber == subscriber and result.policy == policy
   claim result.renewal.grace_days == policy.grace_days and result.renewal.outages == outages
 
-  var recovery = Recovery { subscriber, renewal: Renewal(policy.grace_days, outages) }
+  var recovery = Recovery { subscriber, policy, renewal: Renewal(policy.grace_days, outages) }
   for today in subscriber.renews_on..=last_day(policy) {
-    invariant every charge in recovery.ledger.charges { (charge.told_on else today) <= today }
-    invariant waits_for_each_outcome(recovery.ledger.charges)
+    invariant today == recovery.today() and not recovery.renewal.is_settled()
 
-    recovery.run_day(policy, today)
+    recovery.run_day(today)
     if recovery.renewal.is_settled() { break }
   }
 
@@ -116,15 +121,19 @@ pub fn Recovery.grace_left_on(self, day: Day) -> Int? {
   @renewal.grace_days - @renewal.grace_spent.count(it => it <= day)
 }
 
-fn Recovery.run_day(edit self, policy: Policy, today: Day) {
+fn Recovery.run_day(edit self, today: Day) {
+  proved require today == @today() and not @renewal.is_settled()
+
   @receive_card(today)
-  @check_unknown_outcome(policy, today)
-  @charge_if_due(policy, today)
-  @remind_if_due(policy, today)
+  @check_unknown_outcome(today)
+  @charge_if_due(today)
+  @remind_if_due(today)
   @close_day(today)
 }
 
 fn Recovery.receive_card(edit self, today: Day) {
+  proved require not @renewal.is_settled()
+
   declined_on = @renewal.first_declined_on else return
   if @renewal.card > 0 { return }
   source = @subscriber.luck.new_card(declined_on, @reminders, today) else return
@@ -132,41 +141,60 @@ fn Recovery.receive_card(edit self, today: Day) {
   @note(today, :card_replaced(source))
 }
 
-fn Recovery.check_unknown_outcome(edit self, policy: Policy, today: Day) {
+fn Recovery.check_unknown_outcome(edit self, today: Day) {
+  proved require today == @today()
+
   if @renewal.standing() != :unknown or @renewal.outages.is_down(today) { return }
   reply = @ledger.look_up(@subscriber, today, @renewal.outages)
   if reply is some(outcome) { @renewal.record_answer(today, outcome) }
   @note(today, :looked_up(reply))
-  @note_wait(policy, today)
+  @note_wait(today)
 }
 
-fn Recovery.charge_if_due(edit self, policy: Policy, today: Day) {
-  occasion = schedule.charge_due(@renewal, policy, @subscriber.payday(), today) else return
+fn Recovery.charge_if_due(edit self, today: Day) {
+  proved require today == @today()
+  claim @has_had_last_chance()
+
+  occasion = schedule.charge_due(@renewal, @policy, @subscriber.payday(), today) else return
   @renewal.begin_charge(today)
   reply = @ledger.charge(@subscriber, @renewal.card, today, @renewal.outages)
   if reply is some(outcome) { @renewal.record_answer(today, outcome) }
   @note(today, :charged(occasion, reply))
-  @note_wait(policy, today)
+  @note_wait(today)
 }
 
-fn Recovery.remind_if_due(edit self, policy: Policy, today: Day) {
-  if not schedule.is_reminder_due(@renewal, policy, @reminders, today) { return }
+// If grace runs out tonight, any retry that was left has been made.
+spec fn Recovery.has_had_last_chance(self) -> Bool {
+  if @renewal.standing() is :past_due(_)
+      and @renewal.grace_spent.size == @renewal.grace_days - 1
+      and @renewal.first_declined_on != @today() {
+    @renewal.outages.is_down(@today()) or not could_be_retried(@ledger.charges, @policy, @today())
+  }
+}
+
+fn Recovery.remind_if_due(edit self, today: Day) {
+  proved require today == @today()
+
+  if not schedule.is_reminder_due(@renewal, @policy, @reminders, today) { return }
   @reminders.push(today)
   @note(today, :reminded(@reminders.size))
 }
 
 fn Recovery.close_day(edit self, today: Day) {
+  proved require today == @today()
+  proved require @has_had_last_chance()
+
   @renewal.close_day(today)
+  @stages.push(stage_for(@renewal.standing(), today > @subscriber.renews_on))
   if @renewal.outages.is_down(today) { @note(today, :paused) }
   if @renewal.standing() == :canceled { @note(today, :canceled) }
-  @stages.push(stage_for(@renewal.standing(), today > @subscriber.renews_on))
 }
 
 // There's nothing to wait for if grace runs out tonight.
-fn Recovery.note_wait(edit self, policy: Policy, today: Day) {
+fn Recovery.note_wait(edit self, today: Day) {
   :past_due(decline) = @renewal.standing() else return
   if @renewal.is_last_day_of_grace(today) { return }
-  wait = schedule.wait_after(decline, @renewal, policy, @subscriber.payday())
+  wait = schedule.wait_after(decline, @renewal, @policy, @subscriber.payday())
   @note(today, :began_waiting(wait))
 }
 

@@ -1,0 +1,52 @@
+// The words that Recovery's claims use. They read the processor's ledger, and never run.
+import ../billing/calendar { Day }
+import ../billing/policy { Policy }
+import ../billing/renewal { Attempt }
+import ../world/processor { Charge }
+
+pub spec fn agrees(attempt: Attempt, charge: Charge) -> Bool {
+  is_same_answer = match attempt.answer {
+    some(answer) => charge.outcome == answer.outcome and charge.told_on == answer.day
+    none => charge.told_on is none
+  }
+
+  attempt.day == charge.day and attempt.card == charge.card and is_same_answer
+}
+
+pub spec fn payments(charges: [Charge]) -> Int { charges.count(it => it.outcome == :approved) }
+
+// No charge goes out until the outcome of each earlier one is known.
+pub spec fn waits_for_each_outcome(charges: [Charge]) -> Bool {
+  every later in 0..charges.size {
+    every earlier in 0..later {
+      charges[earlier].told_on is some(day) and day <= charges[later].day
+    }
+  }
+}
+
+// A card that was declined for good isn't tried again.
+pub spec fn leaves_dead_cards_alone(charges: [Charge]) -> Bool {
+  every later in 0..charges.size {
+    every earlier in 0..later {
+      if charges[earlier].outcome is :declined(:expired_card) | :declined(:closed_card) {
+        charges[earlier].card != charges[later].card
+      }
+    }
+  }
+}
+
+pub spec fn is_unknown_on(charge: Charge, day: Day) -> Bool {
+  charge.day <= day and not (charge.told_on is some(told) and told <= day)
+}
+
+// Counts the times that the bank was asked about the first card.
+pub spec fn tries_used(charges: [Charge]) -> Int {
+  charges.count(it => it.card == 0 and it.outcome != :not_received)
+}
+
+// A card gets one try a day, for as long as it may yet work and the policy has a retry left.
+pub spec fn could_be_retried(charges: [Charge], policy: Policy, day: Day) -> Bool {
+  latest = charges.last() else return false
+  may_yet_work = latest.outcome is :declined(:short_of_funds) | :declined(:bank_hold)
+  may_yet_work and latest.day < day and tries_used(charges) <= policy.retries
+}
