@@ -51,6 +51,11 @@ pub type Renewal {
   claim if @first_declined_on is some(start) {
     any attempt in @attempts { was_declined_on(attempt, start) }
   }
+  claim every attempt in @attempts {
+    if attempt.answer is some(Answer { outcome: :declined(_), .. }) {
+      @first_declined_on is not none
+    }
+  }
   // Nobody is canceled with grace left, or while a charge may have taken their money.
   claim if @canceled_on is some(end) {
     @grace_spent.size >= @grace_days and every day in @grace_spent { day <= end }

@@ -83,14 +83,49 @@ pub type Recovery {
   }
   // The schedule counts neither a lost charge nor a new card as a try.
   claim schedule.declines_heard(@renewal) <= tries_used(@ledger.charges)
+  claim @renewal.is_settled() or @is_on_course()
 
 // This is the day that's being run, or the day after the last.
 spec fn Recovery.today(self) -> Day { @subscriber.renews_on + @stages.size }
 
+// This is why a renewal has to settle. No charge is held or times out after July 1, the first
+// decline is heard by July 3, and each day after that uses up grace.
+spec fn Recovery.is_on_course(self) -> Bool {
+  is_sent = not @ledger.charges.is_empty() or @today() <= last_timeout
+  is_answered = every charge in @ledger.charges {
+    charge.told_on is not none or charge.day <= last_timeout
+  }
+
+  is_declined =
+    @today() <= last_lookup or (@renewal.first_declined_on is some(day) and day <= last_lookup)
+  is_sent
+    and is_answered
+    and is_declined
+    and @today() <= last_lookup + 1 + @renewal.grace_spent.size
+}
+
+// A day may end only when there's nothing more that the console should do in it.
+spec fn Recovery.is_done_for_today(self) -> Bool {
+  (today, outages) = (@today(), @renewal.outages)
+  match @renewal.standing() {
+    :due => outages.is_down(today) and outages.is_down(today - 1)
+    :unknown => today < last_lookup
+    :past_due(_) if @renewal.is_last_day_of_grace(today) and not outages.is_down(today) =>
+      not could_be_retried(@ledger.charges, @policy, today)
+    else => true
+  }
+}
+
+const last_timeout = days_in_month + 1
+const last_lookup = last_timeout + max_lookup_days
+
 // The slowest renewal is held until July 1, times out, is declined, and then uses all of its grace.
-pub fn last_day(policy: Policy) -> Day { days_in_month + 1 + max_lookup_days + policy.grace_days }
+pub fn last_day(policy: Policy) -> Day { last_lookup + policy.grace_days }
 
 pub fn follow(subscriber: Subscriber, policy: Policy, outages: Outages) -> Recovery {
+  // Every renewal ends up paid or canceled, by the last day that the page can show.
+  claim result.renewal.is_settled() and result.today() - 1 <= last_day(policy)
+
   // The types' own claims are about this subscriber, this policy and these outages.
   claim result.subscriber == subscriber and result.policy == policy
   claim result.renewal.grace_days == policy.grace_days and result.renewal.outages == outages
@@ -123,6 +158,7 @@ pub fn Recovery.grace_left_on(self, day: Day) -> Int? {
 
 fn Recovery.run_day(edit self, today: Day) {
   proved require today == @today() and not @renewal.is_settled()
+  claim @today() == today + 1
 
   @receive_card(today)
   @check_unknown_outcome(today)
@@ -143,6 +179,7 @@ fn Recovery.receive_card(edit self, today: Day) {
 
 fn Recovery.check_unknown_outcome(edit self, today: Day) {
   proved require today == @today()
+  claim @renewal.standing() != :unknown or today < last_lookup
 
   if @renewal.standing() != :unknown or @renewal.outages.is_down(today) { return }
   reply = @ledger.look_up(@subscriber, today, @renewal.outages)
@@ -153,7 +190,8 @@ fn Recovery.check_unknown_outcome(edit self, today: Day) {
 
 fn Recovery.charge_if_due(edit self, today: Day) {
   proved require today == @today()
-  claim @has_had_last_chance()
+  proved require @renewal.standing() != :unknown or today < last_lookup
+  claim @is_done_for_today()
 
   occasion = schedule.charge_due(@renewal, @policy, @subscriber.payday(), today) else return
   @renewal.begin_charge(today)
@@ -161,15 +199,6 @@ fn Recovery.charge_if_due(edit self, today: Day) {
   if reply is some(outcome) { @renewal.record_answer(today, outcome) }
   @note(today, :charged(occasion, reply))
   @note_wait(today)
-}
-
-// If grace runs out tonight, any retry that was left has been made.
-spec fn Recovery.has_had_last_chance(self) -> Bool {
-  if @renewal.standing() is :past_due(_)
-      and @renewal.grace_spent.size == @renewal.grace_days - 1
-      and @renewal.first_declined_on != @today() {
-    @renewal.outages.is_down(@today()) or not could_be_retried(@ledger.charges, @policy, @today())
-  }
 }
 
 fn Recovery.remind_if_due(edit self, today: Day) {
@@ -182,7 +211,7 @@ fn Recovery.remind_if_due(edit self, today: Day) {
 
 fn Recovery.close_day(edit self, today: Day) {
   proved require today == @today()
-  proved require @has_had_last_chance()
+  proved require @is_done_for_today()
 
   @renewal.close_day(today)
   @stages.push(stage_for(@renewal.standing(), today > @subscriber.renews_on))
