@@ -1,6 +1,7 @@
 // What a policy earns by the time that every renewal is settled. The costs are invented, and are
 // what stops the longest grace and the most retries from always being best.
 import ../world/subscriber { Usd }
+import ./promises { payments }
 import ./recovery { Recovery }
 
 pub const charge_fee: Usd = 0.30
@@ -12,12 +13,23 @@ pub const late_day_percent = 2
 pub data Forecast { collected: Usd = 0.00, costs: Usd = 0.00, canceled_count: Int = 0 }
 
 pub fn Forecast.of(recoveries: [Recovery]) -> Forecast {
+  proved require every it in recoveries { it.renewal.is_settled() }
+
+  // It counts just the money that the processor took, and just the people who were canceled.
+  claim result.collected.units == recoveries.sum(it => cents_taken(it))
+  claim result.canceled_count == recoveries.count(it => it.renewal.canceled_on is not none)
+
   var forecast = Forecast {}
   for recovery in recoveries { forecast.add(recovery) }
   forecast
 }
 
 pub fn Forecast.add(edit self, recovery: Recovery) {
+  proved require recovery.renewal.is_settled()
+  claim @collected.units == old @collected.units + cents_taken(recovery)
+  claim @canceled_count
+    == old @canceled_count + if recovery.renewal.canceled_on is none { 0 } else { 1 }
+
   price = recovery.subscriber.plan.price
   if recovery.renewal.standing() == :paid { @collected += price } else { @canceled_count += 1 }
   @costs += charge_fee * recovery.ledger.charges.size + reminder_cost * recovery.reminders.size
@@ -25,3 +37,7 @@ pub fn Forecast.add(edit self, recovery: Recovery) {
 }
 
 pub fn Forecast.net(self) -> Usd { @collected - @costs }
+
+spec fn cents_taken(recovery: Recovery) -> Int {
+  payments(recovery.ledger.charges) * recovery.subscriber.plan.price.units
+}

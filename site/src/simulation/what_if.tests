@@ -1,4 +1,5 @@
-import ./samples { sample_month, six_subscribers }
+import ../model { outages_on }
+import ./samples { hard_cases, sample_month, six_subscribers }
 
 test "the best grace period is the shortest that still reaches Ben's payday" {
   experiment = Experiment(sample_month())
@@ -15,4 +16,14 @@ test "a trial gains just what the whole month would" {
   turned = Month(six_subscribers, month.policy.turned(knob, knob.least), month.outages)
   gain = Forecast.of(turned.recoveries).net() - Forecast.of(month.recoveries).net()
   expect Experiment(month).run(knob, knob.least).gain == gain
+}
+
+test "leaving out those who paid on time changes no trial, in hard cases" (seed: u16, knob: Knob) {
+  cases = hard_cases(seed)
+  everyone = cases.map(it => it.who).sorted_by(it => it.renews_on)
+  month = Month(everyone, cases[0].policy, outages_on(cases[0].down))
+  setting = cases[1].policy.get(knob)
+  turned = Month(everyone, month.policy.turned(knob, setting), month.outages)
+  gain = Forecast.of(turned.recoveries).net() - Forecast.of(month.recoveries).net()
+  expect Experiment(month).run(knob, setting).gain == gain
 }

@@ -1,7 +1,7 @@
 // Makes up the subscribers. The rates are invented, and are higher than a real business would see.
 import random { Rng }
 import ../billing/calendar { JuneDay, days_in_month }
-import ./subscriber { Days, Habit, Luck, Plan, Subscriber, Trouble, max_lookup_days }
+import ./subscriber { Days, Habit, Luck, Plan, Subscriber, Trouble, are_in_order, max_lookup_days }
 
 pub const usual_seed = 1
 pub const max_renewals_per_day = 130
@@ -21,13 +21,19 @@ const last_names = """
   Walsh Weber Yilmaz Zhang
   """
 
-// The subscribers are in order of their renewal days, and each one's id is their position.
 pub fn generate(seed: Int) -> List<Subscriber> {
+  claim are_in_order(result)
+  claim every i in 0..result.size { result[i].id == i }
+
   var rng = random.new(seed)
   names = shuffled_names(edit rng)
   var subscribers = List<Subscriber>()
   for renews_on in 1..=days_in_month {
+    invariant are_in_order(subscribers) and every it in subscribers { it.renews_on <= renews_on }
+
     for _ in 0..rng.between(90, max_renewals_per_day) {
+      invariant are_in_order(subscribers) and every it in subscribers { it.renews_on <= renews_on }
+
       id = subscribers.size
       subscribers.push(draw_subscriber(edit rng, id, names[id % names.size], renews_on))
     }

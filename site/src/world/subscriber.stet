@@ -23,6 +23,14 @@ pub data Subscriber {
 
 pub fn Subscriber.payday(self) -> Day { @renews_on + @days_to_payday }
 
+pub spec fn are_in_order(subscribers: [Subscriber]) -> Bool {
+  every later in 0..subscribers.size {
+    every earlier in 0..later {
+      subscribers[earlier].renews_on <= subscribers[later].renews_on
+    }
+  }
+}
+
 // What's wrong with the card on file. Each `days` counts from the renewal.
 pub type Trouble =
   | no_trouble
