@@ -11,7 +11,7 @@ pub type Month {
   pub readonly recoveries: List<Recovery>,
 }
   claim every it in @recoveries { it.policy == @policy and it.renewal.outages == @outages }
-  claim every it in @recoveries { it.renewal.is_settled() }
+  claim every it in @recoveries { it.is_finished() }
 
 // The subscribers have to be in order of their renewal days.
 pub fn Month.new(subscribers: [Subscriber], policy: Policy, outages: Outages) -> Month {

@@ -1,8 +1,10 @@
 // The words that Recovery's claims use. They read the processor's ledger, and never run.
 import ../billing/calendar { Day }
 import ../billing/policy { Policy }
-import ../billing/renewal { Attempt }
+import ../billing/renewal { Attempt, Decline }
 import ../world/processor { Charge }
+import ./recovery { Recovery }
+import ./stage { Stage }
 
 pub spec fn agrees(attempt: Attempt, charge: Charge) -> Bool {
   is_same_answer = match attempt.answer {
@@ -49,4 +51,37 @@ pub spec fn could_be_retried(charges: [Charge], policy: Policy, day: Day) -> Boo
   latest = charges.last() else return false
   may_yet_work = latest.outcome is :declined(:short_of_funds) | :declined(:bank_hold)
   may_yet_work and latest.day < day and tries_used(charges) <= policy.retries
+}
+
+// Says whether the records show that the renewal stood at this stage when the day ended.
+pub spec fn bears_out(recovery: Recovery, stage: Stage, day: Day) -> Bool {
+  (charges, renewal, due) =
+    (recovery.ledger.charges, recovery.renewal, recovery.subscriber.renews_on)
+  is_unknown = any charge in charges { is_unknown_on(charge, day) }
+  is_canceled = renewal.canceled_on is some(end) and end <= day
+  is_owed = due <= day and not (is_paid_by(charges, day) or is_unknown or is_canceled)
+  match stage {
+    :upcoming => day < due
+    :paid => is_paid_by(charges, day) and is_paid_by(charges, due)
+    :recovered => is_paid_by(charges, day) and not is_paid_by(charges, due)
+    :canceled => is_canceled
+    :unknown => is_unknown
+    :held => is_owed and renewal.outages.is_down(day) and renewal.outages.is_down(day - 1)
+    :short_of_funds => is_owed and is_declined_by(charges, day, :short_of_funds)
+    :bank_hold => is_owed and is_declined_by(charges, day, :bank_hold)
+    :expired_card => is_owed and is_declined_by(charges, day, :expired_card)
+    :closed_card => is_owed and is_declined_by(charges, day, :closed_card)
+  }
+}
+
+pub spec fn is_paid_by(charges: [Charge], day: Day) -> Bool {
+  any it in charges {
+    it.outcome == :approved and it.told_on is some(told) and told <= day
+  }
+}
+
+spec fn is_declined_by(charges: [Charge], day: Day, reason: Decline) -> Bool {
+  any it in charges {
+    it.outcome == :declined(reason) and it.told_on is some(told) and told <= day
+  }
 }

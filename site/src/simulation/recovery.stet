@@ -7,8 +7,8 @@ import ../billing/schedule { Occasion, Wait }
 import ../world/processor { Charge, Ledger }
 import ../world/subscriber { CardSource, Subscriber, max_lookup_days }
 import ./promises {
-  agrees, could_be_retried, is_unknown_on, leaves_dead_cards_alone, payments, tries_used,
-  waits_for_each_outcome,
+  agrees, bears_out, could_be_retried, is_paid_by, is_unknown_on, leaves_dead_cards_alone, payments,
+  tries_used, waits_for_each_outcome,
 }
 import ./stage { Stage, stage_for }
 
@@ -84,9 +84,20 @@ pub type Recovery {
   // The schedule counts neither a lost charge nor a new card as a try.
   claim schedule.declines_heard(@renewal) <= tries_used(@ledger.charges)
   claim @renewal.is_settled() or @is_on_course()
+  // The dots and figures come from the stages, and each is true of its day.
+  claim every i in 0..@stages.size { bears_out(self, @stages[i], @subscriber.renews_on + i) }
 
 // This is the day that's being run, or the day after the last.
 spec fn Recovery.today(self) -> Day { @subscriber.renews_on + @stages.size }
+
+// No day is run after the one on which the renewal settles.
+spec fn Recovery.is_running(self, today: Day) -> Bool {
+  today == @today() and @renewal.canceled_on is none and not is_paid_by(@ledger.charges, today - 1)
+}
+
+pub spec fn Recovery.is_finished(self) -> Bool {
+  @renewal.is_settled() and @stages.last() is some(:paid | :recovered | :canceled)
+}
 
 // This is why a renewal has to settle. No charge is held or times out after July 1, the first
 // decline is heard by July 3, and each day after that uses up grace.
@@ -124,7 +135,7 @@ pub fn last_day(policy: Policy) -> Day { last_lookup + policy.grace_days }
 
 pub fn follow(subscriber: Subscriber, policy: Policy, outages: Outages) -> Recovery {
   // Every renewal ends up paid or canceled, by the last day that the page can show.
-  claim result.renewal.is_settled() and result.today() - 1 <= last_day(policy)
+  claim result.is_finished() and result.today() - 1 <= last_day(policy)
 
   // The types' own claims are about this subscriber, this policy and these outages.
   claim result.subscriber == subscriber and result.policy == policy
@@ -132,7 +143,7 @@ pub fn follow(subscriber: Subscriber, policy: Policy, outages: Outages) -> Recov
 
   var recovery = Recovery { subscriber, policy, renewal: Renewal(policy.grace_days, outages) }
   for today in subscriber.renews_on..=last_day(policy) {
-    invariant today == recovery.today() and not recovery.renewal.is_settled()
+    invariant recovery.is_running(today) and not recovery.renewal.is_settled()
 
     recovery.run_day(today)
     if recovery.renewal.is_settled() { break }
@@ -142,6 +153,8 @@ pub fn follow(subscriber: Subscriber, policy: Policy, outages: Outages) -> Recov
 }
 
 pub fn Recovery.stage_on(self, day: Day) -> Stage {
+  claim if @is_finished() { bears_out(self, result, day) }
+
   if day < @subscriber.renews_on { return :upcoming }
   @stages[min(day - @subscriber.renews_on, @stages.size - 1)]
 }
@@ -157,8 +170,9 @@ pub fn Recovery.grace_left_on(self, day: Day) -> Int? {
 }
 
 fn Recovery.run_day(edit self, today: Day) {
-  proved require today == @today() and not @renewal.is_settled()
+  proved require @is_running(today) and not @renewal.is_settled()
   claim @today() == today + 1
+  claim if @renewal.is_settled() { @is_finished() } else { @is_running(today + 1) }
 
   @receive_card(today)
   @check_unknown_outcome(today)
@@ -178,7 +192,7 @@ fn Recovery.receive_card(edit self, today: Day) {
 }
 
 fn Recovery.check_unknown_outcome(edit self, today: Day) {
-  proved require today == @today()
+  proved require @is_running(today)
   claim @renewal.standing() != :unknown or today < last_lookup
 
   if @renewal.standing() != :unknown or @renewal.outages.is_down(today) { return }
@@ -189,7 +203,7 @@ fn Recovery.check_unknown_outcome(edit self, today: Day) {
 }
 
 fn Recovery.charge_if_due(edit self, today: Day) {
-  proved require today == @today()
+  proved require @is_running(today)
   proved require @renewal.standing() != :unknown or today < last_lookup
   claim @is_done_for_today()
 
@@ -202,7 +216,7 @@ fn Recovery.charge_if_due(edit self, today: Day) {
 }
 
 fn Recovery.remind_if_due(edit self, today: Day) {
-  proved require today == @today()
+  proved require @is_running(today)
 
   if not schedule.is_reminder_due(@renewal, @policy, @reminders, today) { return }
   @reminders.push(today)
@@ -210,8 +224,9 @@ fn Recovery.remind_if_due(edit self, today: Day) {
 }
 
 fn Recovery.close_day(edit self, today: Day) {
-  proved require today == @today()
+  proved require @is_running(today)
   proved require @is_done_for_today()
+  claim if @renewal.is_settled() { @is_finished() } else { @is_running(today + 1) }
 
   @renewal.close_day(today)
   @stages.push(stage_for(@renewal.standing(), today > @subscriber.renews_on))
