@@ -18,6 +18,13 @@ pub fn column_left(day: Day) -> Int { (day - 1) * column_width }
 
 // Each column is sorted by stage, so that it also reads as a stacked bar.
 pub fn lay_out(month: Month, today: Day) -> List<Dot> {
+  // Each dot has the color of its own subscriber's stage.
+  claim every dot in result {
+    any it in month.recoveries {
+      it.subscriber.id == dot.id and it.stage_on(today) == dot.stage
+    }
+  }
+
   var dots = List<Dot>()
   for day in 1..=days_in_month {
     column = month.renewing_on(day).map(it => (it.subscriber.id, it.stage_on(today)))
