@@ -1,9 +1,9 @@
 // The words that Recovery's claims use. They read the processor's ledger, and never run.
 import ../billing/calendar { Day }
 import ../billing/policy { Policy }
-import ../billing/renewal { Attempt, Decline }
+import ../billing/renewal { Answer, Attempt, Decline }
 import ../world/processor { Charge }
-import ./recovery { Recovery }
+import ./recovery { Entry, Recovery }
 import ./stage { Stage }
 
 pub spec fn agrees(attempt: Attempt, charge: Charge) -> Bool {
@@ -84,4 +84,27 @@ spec fn is_declined_by(charges: [Charge], day: Day, reason: Decline) -> Bool {
   any it in charges {
     it.outcome == :declined(reason) and it.told_on is some(told) and told <= day
   }
+}
+
+pub spec fn charge_noted(entry: Entry) -> [Day] {
+  if entry.event is :charged(_, _) { [entry.day] } else { [] }
+}
+
+pub spec fn answer_noted(entry: Entry) -> [Answer] {
+  match entry.event {
+    :charged(_, some(outcome)) | :looked_up(some(outcome)) => [Answer { day: entry.day, outcome }]
+    else => []
+  }
+}
+
+pub spec fn answer_given(charge: Charge) -> [Answer] {
+  if charge.told_on is some(day) { [Answer { day, outcome: charge.outcome }] } else { [] }
+}
+
+pub spec fn reminder_noted(entry: Entry) -> [Day] {
+  if entry.event is :reminded(_) { [entry.day] } else { [] }
+}
+
+pub spec fn cancellation_noted(entry: Entry) -> [Day] {
+  if entry.event is :canceled { [entry.day] } else { [] }
 }

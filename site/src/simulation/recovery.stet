@@ -86,6 +86,12 @@ pub type Recovery {
   claim @renewal.is_settled() or @is_on_course()
   // The dots and figures come from the stages, and each is true of its day.
   claim every i in 0..@stages.size { bears_out(self, @stages[i], @subscriber.renews_on + i) }
+  // The timelines come from the journal, which leaves out and makes up none of these.
+  claim @journal.flat_map(promises.charge_noted) == @ledger.charges.map(it => it.day)
+  claim @journal.flat_map(promises.answer_noted) == @ledger.charges.flat_map(promises.answer_given)
+  claim @journal.flat_map(promises.reminder_noted) == @reminders
+  claim @journal.flat_map(promises.cancellation_noted)
+    == if @renewal.canceled_on is some(end) { [end] } else { [] }
 
 // This is the day that's being run, or the day after the last.
 spec fn Recovery.today(self) -> Day { @subscriber.renews_on + @stages.size }
@@ -188,7 +194,7 @@ fn Recovery.receive_card(edit self, today: Day) {
   if @renewal.card > 0 { return }
   source = @subscriber.luck.new_card(declined_on, @reminders, today) else return
   @renewal.replace_card()
-  @note(today, :card_replaced(source))
+  note(edit @journal, today, :card_replaced(source))
 }
 
 fn Recovery.check_unknown_outcome(edit self, today: Day) {
@@ -198,7 +204,7 @@ fn Recovery.check_unknown_outcome(edit self, today: Day) {
   if @renewal.standing() != :unknown or @renewal.outages.is_down(today) { return }
   reply = @ledger.look_up(@subscriber, today, @renewal.outages)
   if reply is some(outcome) { @renewal.record_answer(today, outcome) }
-  @note(today, :looked_up(reply))
+  note(edit @journal, today, :looked_up(reply))
   @note_wait(today)
 }
 
@@ -208,10 +214,15 @@ fn Recovery.charge_if_due(edit self, today: Day) {
   claim @is_done_for_today()
 
   occasion = schedule.charge_due(@renewal, @policy, @subscriber.payday(), today) else return
+
+  // Every earlier try was declined, so the schedule has counted them all.
+  prove schedule.declines_heard(@renewal) == tries_used(@ledger.charges)
+  prove @renewal.card > 0 or tries_used(@ledger.charges) <= @policy.retries
+
   @renewal.begin_charge(today)
   reply = @ledger.charge(@subscriber, @renewal.card, today, @renewal.outages)
   if reply is some(outcome) { @renewal.record_answer(today, outcome) }
-  @note(today, :charged(occasion, reply))
+  note(edit @journal, today, :charged(occasion, reply))
   @note_wait(today)
 }
 
@@ -220,7 +231,7 @@ fn Recovery.remind_if_due(edit self, today: Day) {
 
   if not schedule.is_reminder_due(@renewal, @policy, @reminders, today) { return }
   @reminders.push(today)
-  @note(today, :reminded(@reminders.size))
+  note(edit @journal, today, :reminded(@reminders.size))
 }
 
 fn Recovery.close_day(edit self, today: Day) {
@@ -230,8 +241,8 @@ fn Recovery.close_day(edit self, today: Day) {
 
   @renewal.close_day(today)
   @stages.push(stage_for(@renewal.standing(), today > @subscriber.renews_on))
-  if @renewal.outages.is_down(today) { @note(today, :paused) }
-  if @renewal.standing() == :canceled { @note(today, :canceled) }
+  if @renewal.outages.is_down(today) { note(edit @journal, today, :paused) }
+  if @renewal.standing() == :canceled { note(edit @journal, today, :canceled) }
 }
 
 // There's nothing to wait for if grace runs out tonight.
@@ -239,7 +250,7 @@ fn Recovery.note_wait(edit self, today: Day) {
   :past_due(decline) = @renewal.standing() else return
   if @renewal.is_last_day_of_grace(today) { return }
   wait = schedule.wait_after(decline, @renewal, @policy, @subscriber.payday())
-  @note(today, :began_waiting(wait))
+  note(edit @journal, today, :began_waiting(wait))
 }
 
-fn Recovery.note(edit self, day: Day, event: Event) { @journal.push(Entry { day, event }) }
+fn note(edit journal: List<Entry>, day: Day, event: Event) { journal.push(Entry { day, event }) }

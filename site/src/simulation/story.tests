@@ -1,12 +1,14 @@
 import ../billing/outages { Outages }
 import ../billing/policy { Policy }
-import ../world/subscriber { Subscriber }
-import ./samples { sample_month }
+import ../model { Fate, fate_of }
+import ../world/subscriber { Luck, Subscriber }
+import ./samples { hard_cases, sample_month }
 
 fn story_of(id: Size, outages: Outages = Outages {}) -> List<Text> {
-  lines = tell(sample_month(outages).recoveries[id])
-  lines.map(it => "{it.day}: {it.title}. {it.detail}")
+  tell(sample_month(outages).recoveries[id]).map(as_text)
 }
+
+fn as_text(line: Line) -> Text { "{line.day}: {line.title}. {line.detail}" }
 
 test "a decline says what's waited for" {
   expect story_of(1) == [
@@ -58,4 +60,78 @@ test "any story runs from the renewal to its ending" (
   expect lines[0].day == who.renews_on
   expect lines.last()?.tone == followed.stage_on(99)
   expect lines.last()?.day == who.renews_on + followed.days_late()
+}
+
+// Lists the day of each line that a story should have, and how its title should end. A day's lines
+// come in the order in which they're added here.
+fn expected_lines(fate: Fate) -> List<(Int, Text)> {
+  var lines = List<(Int, Text)>()
+  if fate.new_card_on is some(day) { lines.push((day, "New card on file")) }
+  for i, sent in fate.charges {
+    name = if i == 0 {
+      "The renewal"
+    } else if sent.is_new_card != fate.charges[i - 1].is_new_card {
+      "The new card"
+    } else if fate.charges[i - 1].outcome == :not_received {
+      "The resent charge"
+    } else {
+      ""
+    }
+
+    news = match sent.outcome {
+      :approved => "went through"
+      :declined(_) => "was declined"
+      :not_received => "never arrived"
+    }
+
+    if sent.heard_on == sent.day {
+      lines.push((sent.day, "{name} {news}"))
+    } else {
+      lines.push((sent.day, "{name} timed out"))
+      lines.push((sent.heard_on, "Checked the charge: it {news}"))
+    }
+  }
+
+  for i, day in fate.reminders { lines.push((day, "Reminder {i + 1} sent")) }
+  if not fate.is_paid { lines.push((fate.ends_on, "Subscription canceled")) }
+  lines.sorted_by(it => it.0)
+}
+
+test "a story tells the model's events in order, and no others" (seed: u16) {
+  for case in hard_cases(seed) {
+    told = tell(case.follow()).filter(it => it.tone != :held and not it.title.ends_with("unknown"))
+    expected = expected_lines(fate_of(case.who, case.policy, case.down))
+    expect told.map(it => it.day) == expected.map(it => it.0)
+    for i, line in told { expect line.title.ends_with(expected[i].1) }
+  }
+}
+
+test "a story has one line for each outage that it meets" (seed: u16) {
+  for case in hard_cases(seed) {
+    (due, down) = (case.who.renews_on, case.down)
+    end = fate_of(case.who, case.policy, down).ends_on
+    met = down.filter(day => due <= day <= end)
+    pauses = tell(case.follow()).filter(it => it.tone == :held)
+    expect pauses.map(it => it.day) == met.filter(day => not met.has(day - 1))
+    expect pauses.map(it => it.title)
+      == met.filter(day => not met.has(day + 1)).map(day => "Processor down through June {day}")
+  }
+}
+
+test "a story names each kind of retry, and says when there are none left" {
+  slow = Luck { first_charge_times_out: true, timeouts_arrive: true, lookup_days: 2 }
+  luck = Luck { ..slow, trouble: :short_of_funds(30) }
+  gus = Subscriber { id: 0, name: "Gus", renews_on: 1, days_to_payday: 1, luck }
+  chosen = Policy { retries: 3, funds_gap: 3, reminders: 0, grace_days: 5 }
+  short = "was declined. The account is short of funds."
+  expect tell(recovery.follow(gus, chosen, Outages {}))[1..].map(as_text) == [
+    "2: Checked the charge: still unknown. The processor can't say yet, so nothing is retried.",
+    "3: Checked the charge: it {short} Payday has come since, so a retry is due.",
+    "3: The payday retry {short} A retry is planned in 3 days.",
+    "6: The retry {short} A retry is planned in 3 days.",
+    "8: A retry on the last day of grace {short}",
+    "8: Subscription canceled. It was still unpaid after 5 days of grace.",
+  ]
+  expect as_text(tell(recovery.follow(gus, Policy { ..chosen, retries: 1 }, Outages {}))[3])
+    == "3: The payday retry {short} There are no retries left, so it will take a new card."
 }
