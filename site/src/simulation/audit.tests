@@ -37,3 +37,12 @@ test "the careless biller cancels a good card when its retries all fall in an ou
   expect careless.follow(ada, Policy {}, Outages.between(9, 14)).canceled_on == 17
   expect careless.follow(ada, Policy {}, Outages.between(9, 13)).canceled_on == none
 }
+
+test "a harm is found across other charges, and an answer that came late excuses nothing" {
+  first = Charge { day: 10, card: 0, outcome: :approved, told_on: 13 }
+  second = Charge { day: 12, card: 0, outcome: :declined(:expired_card), told_on: 12 }
+  third = Charge { day: 14, card: 1, outcome: :approved, told_on: 14 }
+  charges = [first, second, third, Charge { ..second, day: 15, told_on: 15 }]
+  records = Records { charges, grace_spent: [] }
+  expect Harm.all.map(harm => records.find(harm, Outages {}) else 0) == [14, 12, 15, 0, 0]
+}

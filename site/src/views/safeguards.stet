@@ -2,7 +2,7 @@
 import ../billing/calendar { date }
 import ../simulation/audit { Harm }
 import ../simulation/careless { retry_gap }
-import ../simulation/comparison { found_by }
+import ../simulation/comparison { Biller }
 import ../state/playback
 import ../state/selection
 import ../state/settings
@@ -23,17 +23,24 @@ pub view Safeguards() {
 }
 
 view HarmCard(harm: Harm) {
-  live here = found_by(settings.audits.console, harm, playback.today)
-  live elsewhere = found_by(settings.audits.careless, harm, playback.today)
+  live elsewhere = settings.audits.found_by(:careless, harm, playback.today)
 
   <li class="harm-{harm.name}">
     <h3>{harm.title}</h3>
     <dl>
-      <div><dt>"Here"</dt><dd class.safe={@here.is_empty()}>{@here.size.with_commas()}</dd></div>
-      <div>
-        <dt>"Careless"</dt>
-        <dd class.idle={@elsewhere.is_empty()}>{@elsewhere.size.with_commas()}</dd>
-      </div>
+      // The console's count is 0 in every test, so it's drawn by the same code as the other.
+      for biller in Biller.all {
+        count = settings.audits.found_by(biller, harm, playback.today).size
+        <div>
+          <dt>{biller.title}</dt>
+          <dd
+            class.safe={count == 0 and biller == :console}
+            class.idle={count == 0 and biller == :careless}
+          >
+            {count.with_commas()}
+          </dd>
+        </div>
+      }
     </dl>
     if @elsewhere.min_by(it => it.day) is some(example) {
       <button class="link" on.click={selection.open(example.subscriber_id)}>
