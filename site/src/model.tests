@@ -4,6 +4,7 @@
 import ./billing/outages { Outages }
 import ./billing/policy { Policy }
 import ./billing/renewal { Outcome }
+import ./simulation/stage { Stage }
 import ./world/population
 import ./world/subscriber { Subscriber }
 
@@ -34,11 +35,37 @@ pub fn Fate.is_late(self) -> Bool { @ends_on > @subscriber.renews_on }
 
 pub fn Fate.is_open_on(self, day: Int) -> Bool { @subscriber.renews_on <= day < @ends_on }
 
-pub fn Fate.is_unknown_on(self, day: Int) -> Bool { is_in_doubt(@charges, day) }
-
 pub fn Fate.is_recovered_by(self, day: Int) -> Bool { @is_paid and @is_late() and @ends_on <= day }
 
 pub fn Fate.is_canceled_by(self, day: Int) -> Bool { not @is_paid and @ends_on <= day }
+
+pub fn Fate.stage_on(self, day: Int) -> Stage {
+  if day < @subscriber.renews_on { return :upcoming }
+  if @is_canceled_by(day) { return :canceled }
+  if @is_recovered_by(day) { return :recovered }
+  if not @is_late() { return :paid }
+  if is_in_doubt(@charges, day) { return :unknown }
+  if day < @charges[0].day or day >= (@new_card_on else far_off) { :held } else { @trouble() }
+}
+
+pub fn Fate.failure_by(self, day: Int) -> Stage? {
+  if day < @subscriber.renews_on or not @is_late() { return none }
+  if day >= (declined_on(@charges) else far_off) {
+    @trouble()
+  } else {
+    @stage_on(@subscriber.renews_on)
+  }
+}
+
+fn Fate.trouble(self) -> Stage {
+  match @subscriber.luck.trouble {
+    :short_of_funds(_) => :short_of_funds
+    :bank_hold(_) => :bank_hold
+    :expired_card(_) => :expired_card
+    :closed_card => :closed_card
+    :no_trouble => panic("a good card was declined")
+  }
+}
 
 pub fn worth(group: [Fate]) -> Text {
   "${group.sum(it => it.subscriber.plan.price.units / 100).with_commas()}"

@@ -21,3 +21,12 @@ test "working days leave out the outage and today" {
   expect Outages.between(3, 5).working_days_since(2, 8) == 3
   expect Outages {}.working_days_since(8, 8) == 0
 }
+
+test "the outages that are listed are just the unbroken runs of days down" (outages: Outages) {
+  runs = outages.list()
+  for day in 0..=40 {
+    expect runs.count(it => it.first <= day <= it.last) == if outages.is_down(day) { 1 } else { 0 }
+  }
+
+  expect not runs.any(it => outages.is_down(it.first - 1) or outages.is_down(it.last + 1))
+}

@@ -80,6 +80,9 @@ fn expect_same(fate: Fate, followed: Recovery) {
   expect followed.renewal.grace_spent == fate.grace
   expect followed.renewal.standing() == if fate.is_paid { :paid } else { :canceled }
   expect fate.subscriber.renews_on + followed.days_late() == fate.ends_on
+  for day in fate.subscriber.renews_on - 1..=fate.ends_on + 1 {
+    expect followed.stage_on(day) == fate.stage_on(day)
+  }
 }
 
 test "each charge, reminder and day of grace is the model's, for anyone" (

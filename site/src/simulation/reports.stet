@@ -1,10 +1,11 @@
 // The rows of the page's tables, as they stand at the end of a day.
 import fields
 import ../billing/calendar { Day, days_in_month }
+import ../billing/renewal { Answer }
 import ../world/subscriber { Usd }
 import ./month { Month }
 import ./recovery { Recovery }
-import ./stage { Stage, open_stages }
+import ./stage { Stage, open_stages, stage_for }
 import ./tally { Tally }
 
 pub data SubscriberRow {
@@ -73,8 +74,12 @@ fn outcomes_in(totals: Tally) -> Outcomes {
 // Says what's known to have gone wrong. A timeout or an outage is blamed only until a decline turns
 // up behind it.
 fn failure_of(recovery: Recovery, today: Day) -> Stage? {
-  days_known = (today - recovery.subscriber.renews_on + 1).clamp(0, recovery.stages.size)
-  known = recovery.stages[..days_known]
-  decline = known.first_where(it => it.is_open and it != :unknown and it != :held)
-  if decline is not none { decline } else { known.first_where(it => it.is_open) }
+  for attempt in recovery.renewal.attempts {
+    if attempt.answer is some(Answer { day, outcome: :declined(reason) }) and day <= today {
+      return stage_for(:past_due(reason), true)
+    }
+  }
+
+  first = recovery.stage_on(min(today, recovery.subscriber.renews_on))
+  if first.is_open { first } else { none }
 }

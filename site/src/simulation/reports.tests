@@ -1,4 +1,8 @@
-import ./samples { sample_month }
+import ../billing/outages { Outages }
+import ../billing/policy { Policy }
+import ../model { fate_of, outages_on }
+import ../world/subscriber { Luck, Subscriber }
+import ./samples { hard_cases, sample_month }
 
 test "a row gives away nothing that the console has yet to learn" {
   month = sample_month()
@@ -12,4 +16,27 @@ test "a row gives away nothing that the console has yet to learn" {
 test "a timeout that hid a decline moves to that decline's row" {
   expect failure_rows(sample_month(), 2).map(it => it.outcomes.failed) == [1, 0, 0, 1, 2, 0]
   expect failure_rows(sample_month(), 3).map(it => it.outcomes.failed) == [1, 0, 1, 1, 1, 0]
+}
+
+test "a hidden decline is blamed even if it's recovered on the day that it's found" {
+  luck = Luck { trouble: :short_of_funds(1), first_charge_times_out: true, timeouts_arrive: true }
+  gus = Subscriber { id: 0, name: "Gus", renews_on: 1, days_to_payday: 1, luck }
+  row = subscriber_rows(Month([gus], Policy {}, Outages {}), 2)[0]
+  expect row.stage == :recovered and row.attempts == 2
+  expect row.failure == :short_of_funds
+}
+
+test "a subscriber's row is the model's on each day, in hard cases" (seed: u16) {
+  for case in hard_cases(seed) {
+    month = Month([case.who], case.policy, outages_on(case.down))
+    fate = fate_of(case.who, case.policy, case.down)
+    for day in case.who.renews_on - 1..=fate.ends_on + 1 {
+      row = subscriber_rows(month, day)[0]
+      expect row.stage == fate.stage_on(day) and row.failure == fate.failure_by(day)
+      expect row.attempts == fate.charges.count(it => it.day <= day)
+      is_declined = fate.charges.any(it => it.outcome is :declined(_) and it.heard_on <= day)
+      days_left = case.policy.grace_days - fate.grace.count(it => it <= day)
+      expect row.grace_left == if is_declined and fate.is_open_on(day) { days_left } else { none }
+    }
+  }
 }

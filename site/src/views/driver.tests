@@ -1,7 +1,7 @@
 // Steps and checks that the page tests share.
 import test_tabs { BrowserTab, css }
 import ../billing/policy { Policy }
-import ../model { Fate, fates, worth }
+import ../model { fates, worth }
 import ../simulation/stage { Stage }
 
 pub fn dot_count(tab: BrowserTab, stage: Str) -> Int {
@@ -9,8 +9,8 @@ pub fn dot_count(tab: BrowserTab, stage: Str) -> Int {
   path.bytes.count(it => it == 'M')
 }
 
-pub fn expect_board_on(tab: BrowserTab, day: Int, chosen: Policy = Policy {}) {
-  everyone = fates(chosen)
+pub fn expect_board_on(tab: BrowserTab, day: Int, chosen: Policy = Policy {}, down: [Int] = []) {
+  everyone = fates(chosen, down)
   due = everyone.filter(it => it.subscriber.renews_on <= day)
   on_time = due.count(it => not it.is_late())
   open = due.filter(it => it.is_open_on(day))
@@ -29,23 +29,9 @@ pub fn expect_board_on(tab: BrowserTab, day: Int, chosen: Policy = Policy {}) {
     "{worth(canceled)} lost",
   ]
 
-  counts = [on_time, recovered.size]
-    + open_counts(open, day)
-    + [0, canceled.size, everyone.size - due.size]
+  counts = Stage.all.map(kind => everyone.count(it => it.stage_on(day) == kind))
   expect Stage.all.map(it => dot_count(tab, it.name)) == counts
   expect tab.texts(css(".legend b")) == counts.map(it => it.with_commas())
-}
-
-// Counts the four kinds of decline and then the unknown outcomes, as the legend lists them.
-fn open_counts(open: [Fate], day: Int) -> List<Int> {
-  troubles = open.filter(it => not it.is_unknown_on(day)).map(it => it.subscriber.luck.trouble)
-  [
-    troubles.count(it => it is :short_of_funds(_)),
-    troubles.count(it => it is :bank_hold(_)),
-    troubles.count(it => it is :expired_card(_)),
-    troubles.count(it => it is :closed_card),
-    open.size - troubles.size,
-  ]
 }
 
 pub fn date_shown(tab: BrowserTab) -> Text { tab.texts(css(".transport .date")).join("") }

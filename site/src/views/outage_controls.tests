@@ -20,6 +20,16 @@ test "an injected outage plays from the day before, holds renewals and cancels n
   expect dot_count(tab, "held") == 0
 }
 
+test "the figures and dots match the model during and after outages" {
+  tab = open_tab("/")
+  inject(tab, 12, 16)
+  tab.click("Outage on June 18")
+  for day in [12, 16, 17, 19, 40] {
+    tab.type("Day shown", "{day}")
+    expect_board_on(tab, day, down: [12, 13, 14, 15, 16, 18])
+  }
+}
+
 test "an outage is shaded over its own days in both charts" {
   tab = open_tab("/")
   inject(tab, 3, 4)

@@ -1,5 +1,7 @@
 import test_tabs { BrowserTab, css, open_tab }
 import ../model { Fate, fates }
+import ../simulation/stage { open_stages }
+import ./driver { inject }
 
 with test_tabs
 
@@ -30,6 +32,17 @@ test "a failure's row matches the model, and leads to its subscribers" {
 
   tab.click("Closed card")
   expect tab.texts(css("tbody button")) == first_names(closed)
+}
+
+test "every failure's row matches the model after an outage" {
+  tab = open_tab("/")
+  inject(tab, 12, 14)
+  tab.type("Day shown", "20")
+  everyone = fates(down: [12, 13, 14])
+  for row, failure in open_stages {
+    expect cells(tab, row, 6)[1..]
+      == outcome_cells(everyone.filter(it => it.failure_by(20) == failure), 20)
+  }
 }
 
 test "each day so far has a row, newest first, which leads to its subscribers" {

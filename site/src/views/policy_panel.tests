@@ -1,6 +1,6 @@
 import test_tabs { BrowserTab, css, open_tab, wait }
-import ../model { fates }
-import ./driver { expect_board_on }
+import ../model { Fate, fates }
+import ./driver { expect_board_on, inject }
 
 with test_tabs
 
@@ -51,6 +51,23 @@ test "the forecast matches the model, and is compared with the starting policy" 
   // Each of the three figures is rounded by itself, so they can be a dollar apart.
   loss = number_in(tab.texts(css(".earnings .badge.danger"))[0])
   expect (at_start - net_revenue(tab) - loss).abs() <= 1
+}
+
+fn net_cents(fate: Fate) -> Int {
+  price = fate.subscriber.plan.price.units
+  fees = 30 * fate.charges.size + 20 * fate.reminders.size
+  credit = price / 50 * (fate.ends_on - fate.subscriber.renews_on)
+  (if fate.is_paid { price } else { 0 }) - fees - credit
+}
+
+test "an outage is in both the forecast and the one that it's compared with" {
+  tab = open_tab("/")
+  inject(tab, 12, 14)
+  tab.type("Retries", "0")
+  at_start = fates(down: [12, 13, 14]).sum(net_cents)
+  now = fates(Policy { retries: 0 }, [12, 13, 14]).sum(net_cents)
+  expect net_revenue(tab) == (now + 50) / 100
+  expect number_in(tab.texts(css(".earnings .badge.danger"))[0]) == (at_start - now + 50) / 100
 }
 
 test "a suggestion earns what it promised, and can't be taken while it's out of date" {
