@@ -44,6 +44,7 @@ pub fn Policy.get(self, knob: Knob) -> Int {
 
 pub fn Policy.turned(self, knob: Knob, value: Int) -> Policy {
   require knob.least <= value <= knob.most
+  claim result.waits_for_payday == @waits_for_payday
   claim every other: Knob {
     result.get(other) == if other == knob { value } else { @get(other) }
   }

@@ -1,4 +1,4 @@
-import ../world/subscriber { Luck, Subscriber }
+import ../world/subscriber { Habit, Luck, Subscriber }
 import ../billing/policy { Policy }
 import ./careless
 
@@ -36,6 +36,13 @@ test "the careless biller cancels a good card when its retries all fall in an ou
   ada = Subscriber { id: 0, name: "Ada", renews_on: 10 }
   expect careless.follow(ada, Policy {}, Outages.between(9, 14)).canceled_on == 17
   expect careless.follow(ada, Policy {}, Outages.between(9, 13)).canceled_on == none
+}
+
+test "the careless biller sends the policy's reminders too" {
+  luck = Luck { trouble: :closed_card, habit: Habit { reminders_needed: 2 } }
+  ada = Subscriber { id: 0, name: "Ada", renews_on: 10, luck }
+  expect careless.follow(ada, Policy {}, Outages {}).ledger.charges.last()?.day == 13
+  expect careless.follow(ada, Policy { reminders: 1 }, Outages {}).canceled_on == 17
 }
 
 test "a harm is found across other charges, and an answer that came late excuses nothing" {

@@ -38,3 +38,6 @@ expect treatment(:short_of_funds, Policy {}) == "Retried on payday, then once af
 expect treatment(:short_of_funds, Policy { retries: 0 }) == "Not retried, under this policy."
 expect treatment(:bank_hold, Policy {}) == "Retried up to 2 times, 1 day apart."
 expect treatment(:closed_card, Policy { reminders: 0 }) == "Never retried."
+
+expect treatment(:short_of_funds, Policy { waits_for_payday: false, funds_gap: 3 })
+  == "Retried up to 2 times, 3 days apart."

@@ -89,3 +89,14 @@ test "a suggestion earns what it promised, and can't be taken while it's out of 
   expect tab.texts(css(".knob-grace_days small")) == ["At its best"]
   expect tab.is_enabled(css(".knob-reminders .suggestion"))
 }
+
+test "an outage puts the suggestions out of date too" {
+  tab = open_tab("/")
+  wait(1s)
+  offer = css(".knob-grace_days .suggestion")
+  calm = tab.texts(offer)
+  inject(tab, 5, 20)
+  expect tab.is_disabled(offer)
+  wait(1s)
+  expect tab.texts(offer) != calm
+}

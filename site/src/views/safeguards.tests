@@ -22,6 +22,8 @@ test "the safeguards count the harm that a careless biller has done so far" {
   expect harmed(tab, "retried_blind") == ["0", "{blind.size}"]
   expect harmed(tab, "dead_card_retried") == ["0", "{dead}"]
   expect harmed(tab, "grace_lost") == ["0", "0"]
+  expect tab.texts(css(".harm-grace_lost dt")) == ["Here", "Careless"]
+  expect tab.texts(css(".harms .safe")) == ["0", "0", "0", "0", "0"]
 }
 
 test "a month-long outage cancels nobody here, and every good card under a careless biller" {

@@ -27,6 +27,7 @@ test "anyone can be found by name, and their timeline shows an outage pausing th
   expect tab.texts(css(".standing dd")) == ["Closed card", "1", "4 of 7"]
   counted = "grace grace outage outage outage outage grace grace grace grace grace"
   expect tab.texts(css(".days small")).join(" ") == counted
+  expect tab.texts(css(".days .down small")) == ["outage", "outage", "outage", "outage"]
   expect tab.texts(css(".past p")).last() == "Grace is paused, with 5 days left."
   expect tab.texts(css(".later .when, .later strong"))
     == ["June {due + 11}", "Subscription canceled"]
