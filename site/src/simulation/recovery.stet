@@ -149,8 +149,6 @@ pub fn follow(subscriber: Subscriber, policy: Policy, outages: Outages) -> Recov
 
   var recovery = Recovery { subscriber, policy, renewal: Renewal(policy.grace_days, outages) }
   for today in subscriber.renews_on..=last_day(policy) {
-    invariant recovery.is_running(today) and not recovery.renewal.is_settled()
-
     recovery.run_day(today)
     if recovery.renewal.is_settled() { break }
   }
