@@ -26,21 +26,36 @@ The browser remembers the policy and the outages.
 
 ## The rules
 
-These are **proved** for every subscriber, policy and pattern of outages, in [renewal.stet](site/src/billing/renewal.stet) and [recovery.stet](site/src/simulation/recovery.stet). The first three are proved of the simulated processor's ledger, and not just of what the console believes.
+These are **proved** for every subscriber, policy and pattern of outages, in [renewal.stet](site/src/billing/renewal.stet) and [recovery.stet](site/src/simulation/recovery.stet). Those about charges are proved of the simulated processor's ledger, and not just of what the console believes.
 
 1. Nobody is charged twice for the period.
 2. No charge is sent while the outcome of an earlier one is unknown.
 3. A card that was declined as expired or closed isn't tried again.
-4. No day of an outage counts against the grace period.
+4. No day of an outage counts against the grace period, and nor does a day that ends with an outcome unknown.
 5. Nobody is canceled until they've been declined, and have then had every day of their grace with the processor up.
-6. Nobody is canceled whose money was taken, whose charge has an unknown outcome, or whose card never had anything wrong with it.
+6. Nobody is canceled whose money was taken, whose charge has an unknown outcome, who has a new card on file, or whose card never had anything wrong with it.
+7. No charge is sent from an outage's second day until it ends, and no reminder on any of its days.
+8. Nobody gets more retries or reminders than the policy allows. A charge that never arrived isn't counted, and nor is one on a new card.
+9. Neither of those uses up a retry. Nobody who's short of funds or on hold is canceled with a retry left, unless their card was tried that same day.
+10. Every renewal ends up paid or canceled, by the last day that the page shows.
+
+These are proved too, **up to a point:**
+
+| What's proved | Where the proof stops |
+|-|-|
+| The [schedule](site/src/billing/schedule.stet) calls for a charge or a reminder on just the days that the policy says, and leaves outages out of each gap. | That's about one day's answer. The dates over a whole renewal are only tested. |
+| A [month](site/src/simulation/month.stet) follows each of its subscribers to the end, under its own policy and outages. | That the page gives it what the controls say is only tested. |
+| The ledger and the date of cancellation [bear out](site/src/simulation/promises.stet) a renewal's status on any day. The [tallies](site/src/simulation/tally.stet) have the right count and amount for each status, and each dot has its subscriber's status. | From an outage's second day, the claim lets a declined renewal show either its decline or "Held by outage". Which it shows is only tested, as are the totals across statuses, and that everyone gets a dot. |
+| The journal behind a timeline has each charge, answer, reminder and cancellation on its real day, and makes none up. | Its other entries, and the sentences that tell it, are only tested. |
+| The [forecast](site/src/simulation/forecast.stet) is only given settled renewals. It collects just what the processor took, and counts just those who were canceled. | Its costs, and the advice, are only tested. |
+| The console's [audit](site/src/simulation/comparison.stet) reads everyone's real charges and days of grace, and reports anyone who's canceled but would have paid with no outage. | How it spots the other four harms is only tested. |
 
 These are **only tested:**
 
-- Every renewal ends up paid or canceled. The proofs alone would allow a console that never charged anyone.
-- Someone with card trouble who would have been recovered with no outage is also recovered with one. The page checks this for each month that it shows, as "Canceled by outage".
-- Retries and reminders go out on the right days. With no outage, each renewal's ending is compared with a [separate model](site/src/model.tests) on generated inputs. With one, the days are checked in examples.
-- The figures, charts, tables, forecast, advice and timelines that the page shows. Page tests read them back.
+- Someone with card trouble who would have been recovered with no outage is also recovered with one. The page also **checks this as it runs,** for each month that it shows, as "Canceled by outage".
+- The date of every charge, reminder and day of grace. They're compared with a [separate model](site/src/model.tests) on generated subscribers, policies and outages. A [shorter one](site/src/calm_model.tests) checks each ending when there's no outage.
+- How the made-up banks and people behave, such as when a new card turns up, and all that the careless biller does.
+- The tables' rows, and all that the page draws. Page tests read it back, and compare its figures with the model.
 
 ## What the brief left open
 
@@ -48,6 +63,7 @@ These are **only tested:**
 - An outage comes without warning. That day's charges time out, and some have taken the money. From its second day, charges are held.
 - Grace starts the day after the first decline, and also stands still while an outcome is unknown. A retry that would come too late is brought forward to the last day of grace.
 - Resending a lost charge doesn't use up a retry, and nor does charging a new card. A new card always works.
+- The tables blame a timeout or an outage only until a decline turns up behind it.
 - An outage gives people longer to reach payday, so it can lower the number canceled while it raises the costs.
 - All rates and costs are invented, and failures are commoner than they would be in a real business. The advice is about this one month, and varies one slider at a time.
 
