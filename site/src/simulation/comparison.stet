@@ -44,6 +44,12 @@ fn audit_console(recovery: Recovery, month: Month) -> List<Finding> {
     result.has(Finding { subscriber_id: recovery.subscriber.id, harm: :canceled_by_outage, day })
   }
 
+  claim every harm: Harm {
+    if console_records(recovery, month.policy).find(harm, month.outages) is some(day) {
+      result.has(Finding { subscriber_id: recovery.subscriber.id, harm, day })
+    }
+  }
+
   findings_in(console_records(recovery, month.policy), recovery.subscriber.id, month.outages)
 }
 
