@@ -128,7 +128,7 @@ test "a story names each kind of retry, and says when there are none left" {
     "2: Checked the charge: still unknown. The processor can't say yet, so nothing is retried.",
     "3: Checked the charge: it {short} Payday has come since, so a retry is due.",
     "3: The payday retry {short} A retry is planned in 3 days.",
-    "6: The retry {short} A retry is planned in 3 days.",
+    "6: The retry {short} The next retry is brought forward to June 8, when grace ends.",
     "8: A retry on the last day of grace {short}",
     "8: Subscription canceled. It was still unpaid after 5 days of grace.",
   ]

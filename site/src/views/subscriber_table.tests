@@ -52,3 +52,12 @@ test "what happens on the day that's shown is in the past, and not still to come
   expect tab.texts(css(".past strong")) == ["The renewal went through"]
   expect tab.count(css(".later")) == 0
 }
+
+test "a timeline doesn't wait for a payday that comes after the end of grace" {
+  tab = open_tab("/")
+  tab.click("Subscribers")
+  tab.click("Beatriz Horvat")
+  expect tab.texts(css(".past p"))[0]
+    == "The account is short of funds. Payday, expected on June 9, would be too late. "
+      + "The next retry is brought forward to June 8, when grace ends."
+}
