@@ -106,6 +106,34 @@ test "a story tells the model's events in order, and no others" (seed: u16) {
   }
 }
 
+// Reads the last day that a line names, whether as "June 8" or as "in 3 days".
+fn day_promised(line: Line) -> Int? {
+  words = line.detail.words().list()
+  for i in reverse 1..words.size {
+    number = words[i].bytes.filter(it => it.is_digit()).utf8_lossy().to_int() else continue
+    if words[i - 1] == "June" { return number }
+    return number + if words[i - 1] == "July" { 30 } else { line.day }
+  }
+
+  none
+}
+
+test "a decline names the day of the next retry, unless a surprise comes first" (seed: u16) {
+  for case in hard_cases(seed) {
+    lines = tell(case.follow())
+    new_card_on = lines.first_where(it => it.title == "New card on file")?.day else 99
+
+    // The console can't foresee a new card, or an outage that has yet to begin.
+    silent = Subscriber { ..case.who, luck: Luck { ..case.who.luck, habit: none } }
+    for i, line in lines.filter(it => it.title.ends_with("declined") and it.day < new_card_on) {
+      foreseen = fate_of(silent, case.policy, case.down.filter(day => day < line.day))
+      tries = foreseen.charges.filter(it => it.outcome != :not_received and not it.is_new_card)
+      next = tries.get(i + 1)?.day
+      expect day_promised(line) == if next == line.day { none } else { next }
+    }
+  }
+}
+
 test "a story has one line for each outage that it meets" (seed: u16) {
   for case in hard_cases(seed) {
     (due, down) = (case.who.renews_on, case.down)
