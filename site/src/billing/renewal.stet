@@ -105,9 +105,12 @@ pub fn Renewal.is_settled(self) -> Bool { @standing() is :paid | :canceled }
 
 pub fn Renewal.grace_left(self) -> Int { @grace_days - @grace_spent.size }
 
-pub fn Renewal.is_last_day_of_grace(self, today: Day) -> Bool {
-  @grace_left() == 1 and @first_declined_on != today
+// This is the last day of grace, if no outage or unknown outcome holds it up from today on.
+pub fn Renewal.grace_ends_on(self, today: Day) -> Day {
+  today + @grace_left() - if @first_declined_on == today { 0 } else { 1 }
 }
+
+pub fn Renewal.is_last_day_of_grace(self, today: Day) -> Bool { @grace_ends_on(today) == today }
 
 pub fn Renewal.may_charge(self) -> Bool {
   // A charge is refused only when a rule forbids it.

@@ -2,23 +2,43 @@
 import ./calendar { Day }
 import ./outages { days_up }
 import ./policy { Policy }
-import ./renewal { Decline, Renewal }
+import ./renewal { Attempt, Decline, Renewal }
 
-// What a declined renewal is waiting for.
-pub type Wait = new_card | payday(Day) | gap(days: Int) | no_retries_left
+// What a declined renewal is waiting for, as of today.
+pub type Wait =
+  | new_card
+  | payday(Day)
+  | gap(days_left: Int)
+  | end_of_grace(day: Day, missed_payday: Day?)
+  | no_retries_left
 
 // Why a charge is sent.
 pub type Occasion = renewal | resend | new_card | payday | scheduled | last_chance
 
-pub fn wait_after(decline: Decline, renewal: Renewal, policy: Policy, payday: Day) -> Wait {
-  is_before_payday = renewal.attempts.last() is some(attempt) and attempt.day < payday
-  match decline {
-    :expired_card | :closed_card => :new_card
-    _ if retries_used(renewal) >= policy.retries => :no_retries_left
-    :short_of_funds if policy.waits_for_payday and is_before_payday => :payday(payday)
-    :short_of_funds => :gap(policy.funds_gap)
-    :bank_hold => :gap(policy.hold_gap)
+// The retries and the timelines both go by this, so what's said is what's done. A retry that would
+// come too late is brought forward to the last day of grace.
+pub fn wait_after(
+  decline: Decline,
+  renewal: Renewal,
+  policy: Policy,
+  payday: Day,
+  today: Day,
+) -> Wait {
+  proved require renewal.standing() == :past_due(decline)
+
+  some(Attempt { day: tried_on, answer: some(answer), .. }) =
+    renewal.attempts.last() else panic("a decline is the answer to a charge")
+  if decline.is_permanent { return :new_card }
+  if retries_used(renewal) >= policy.retries { return :no_retries_left }
+
+  last_day = renewal.grace_ends_on(today)
+  if decline == :short_of_funds and policy.waits_for_payday and tried_on < payday {
+    return if payday <= last_day { :payday(payday) } else { :end_of_grace(last_day, payday) }
   }
+
+  gap = if decline == :short_of_funds { policy.funds_gap } else { policy.hold_gap }
+  days_left = gap - renewal.outages.working_days_since(answer.day, today)
+  if today + days_left <= last_day { :gap(days_left) } else { :end_of_grace(last_day, none) }
 }
 
 // A charge that never reached the bank isn't the subscriber's fault, so it doesn't use up a retry.
@@ -69,7 +89,7 @@ pub fn charge_due(renewal: Renewal, policy: Policy, payday: Day, today: Day) -> 
   if renewal.outages.is_known_down(today) { return none }
   match renewal.standing() {
     :due => occasion_when_due(renewal)
-    :past_due(decline) => retry_due(renewal, wait_after(decline, renewal, policy, payday), today)
+    :past_due(decline) => retry_due(wait_after(decline, renewal, policy, payday, today), today)
     :unknown | :paid | :canceled => none
   }
 }
@@ -79,14 +99,12 @@ fn occasion_when_due(renewal: Renewal) -> Occasion {
   if attempt.card == renewal.card { :resend } else { :new_card }
 }
 
-// A retry that would come too late is brought forward to the last day of grace.
-fn retry_due(renewal: Renewal, wait: Wait, today: Day) -> Occasion? {
-  answer = try (try renewal.attempts.last()).answer
+fn retry_due(wait: Wait, today: Day) -> Occasion? {
   match wait {
-    :new_card | :no_retries_left => none
-    :payday(day) if today >= day => :payday
-    :gap(days) if renewal.outages.working_days_since(answer.day, today) >= days => :scheduled
-    :payday(_) | :gap(_) => if renewal.is_last_day_of_grace(today) { :last_chance } else { none }
+    :payday(day) if day <= today => :payday
+    :gap(days_left) if days_left <= 0 => :scheduled
+    :end_of_grace(day, _) if day <= today => :last_chance
+    else => none
   }
 }
 

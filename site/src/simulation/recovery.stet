@@ -247,7 +247,7 @@ fn Recovery.close_day(edit self, today: Day) {
 fn Recovery.note_wait(edit self, today: Day) {
   :past_due(decline) = @renewal.standing() else return
   if @renewal.is_last_day_of_grace(today) { return }
-  wait = schedule.wait_after(decline, @renewal, @policy, @subscriber.payday())
+  wait = schedule.wait_after(decline, @renewal, @policy, @subscriber.payday(), today)
   note(edit @journal, today, :began_waiting(wait))
 }
 

@@ -129,8 +129,15 @@ fn explain_wait(wait: Wait, today: Day) -> Text {
     :payday(day) if day <= today => "Payday has come since, so a retry is due."
     :payday(day) => "Waiting for payday, expected on {date(day)}."
     :gap(days) => "A retry is planned in {days.with_noun("day", "days")}."
+    :end_of_grace(day, none) => brought_forward(day)
+    :end_of_grace(day, some(payday)) =>
+      "Payday, expected on {date(payday)}, would be too late. {brought_forward(day)}"
     :no_retries_left => "There are no retries left, so it will take a new card."
   }
+}
+
+fn brought_forward(day: Day) -> Text {
+  "The next retry is brought forward to {date(day)}, when grace ends."
 }
 
 table explain_card(source: CardSource) -> Str {

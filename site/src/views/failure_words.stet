@@ -14,11 +14,11 @@ pub fn treatment(failure: Stage, policy: Policy) -> Text {
   asks = policy.reminders > 0
   match failure {
     :short_of_funds | :bank_hold if policy.retries == 0 => "Not retried, under this policy."
-    :short_of_funds if policy.waits_for_payday and policy.retries == 1 => "Retried on payday."
+    :short_of_funds if policy.waits_for_payday and policy.retries == 1 => retried("on payday")
     :short_of_funds if policy.waits_for_payday =>
-      "Retried on payday, then {repeats(policy.retries - 1, policy.funds_gap)}."
-    :short_of_funds => "Retried {repeats(policy.retries, policy.funds_gap)}."
-    :bank_hold => "Retried {repeats(policy.retries, policy.hold_gap)}."
+      retried("on payday, then {repeats(policy.retries - 1, policy.funds_gap)}")
+    :short_of_funds => retried(repeats(policy.retries, policy.funds_gap))
+    :bank_hold => retried(repeats(policy.retries, policy.hold_gap))
     :expired_card if asks => "Never retried. Awaits a reissue, or a new card."
     :expired_card => "Never retried. Awaits a reissue."
     :closed_card if asks => "Never retried. Asks for a new card."
@@ -29,15 +29,22 @@ pub fn treatment(failure: Stage, policy: Policy) -> Text {
   }
 }
 
+fn retried(timing: Str) -> Text { "Retried {timing}. Sooner if grace is ending." }
+
 fn repeats(count: Int, gap: Int) -> Text {
   days = gap.with_noun("day", "days")
   if count == 1 { "once after {days}" } else { "up to {count} times, {days} apart" }
 }
 
-expect treatment(:short_of_funds, Policy {}) == "Retried on payday, then once after 2 days."
+expect treatment(:short_of_funds, Policy {})
+  == "Retried on payday, then once after 2 days. Sooner if grace is ending."
+
 expect treatment(:short_of_funds, Policy { retries: 0 }) == "Not retried, under this policy."
-expect treatment(:bank_hold, Policy {}) == "Retried up to 2 times, 1 day apart."
+
+expect treatment(:bank_hold, Policy {})
+  == "Retried up to 2 times, 1 day apart. Sooner if grace is ending."
+
 expect treatment(:closed_card, Policy { reminders: 0 }) == "Never retried."
 
 expect treatment(:short_of_funds, Policy { waits_for_payday: false, funds_gap: 3 })
-  == "Retried up to 2 times, 3 days apart."
+  == "Retried up to 2 times, 3 days apart. Sooner if grace is ending."
