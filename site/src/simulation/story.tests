@@ -50,6 +50,19 @@ test "a renewal that falls due in an outage says that it's held" {
   ]
 }
 
+test "a day of an outage isn't called the last day of grace" {
+  luck = Luck { trouble: :short_of_funds(30), timeouts_arrive: true }
+  gus = Subscriber { id: 0, name: "Gus", renews_on: 4, days_to_payday: 20, luck }
+  lines = tell(recovery.follow(gus, Policy { reminders: 0 }, Outages.between(11, 17)))
+  expect lines[1..].map(it => "{it.day}: {it.title}") == [
+    "11: The retry timed out",
+    "11: Processor down through June 17",
+    "18: Checked the charge: it was declined",
+    "18: A retry on the last day of grace was declined",
+    "18: Subscription canceled",
+  ]
+}
+
 test "any story runs from the renewal to its ending" (
   who: Subscriber,
   chosen: Policy,
