@@ -147,6 +147,25 @@ test "a decline names the day of the next retry, unless a surprise comes first" 
   }
 }
 
+test "what a story says about grace is true of the model's days of grace" (seed: u16) {
+  for case in hard_cases(seed) {
+    (fate, allowed) = (fate_of(case.who, case.policy, case.down), case.policy.grace_days)
+    for line in tell(case.follow()) {
+      left = allowed - fate.grace.count(day => day < line.day)
+      if line.title.contains("last day of grace") {
+        expect left == 1 and not case.down.has(line.day)
+      }
+
+      if line.detail.contains("Grace is paused") {
+        expect line.detail.contains("with {left} day") and not fate.grace.has(line.day)
+      }
+
+      if line.detail.contains("No grace is used") { expect left == allowed }
+      if line.tone == :canceled { expect line.detail.contains("after {fate.grace.size} day") }
+    }
+  }
+}
+
 test "a story has one line for each outage that it meets" (seed: u16) {
   for case in hard_cases(seed) {
     (due, down) = (case.who.renews_on, case.down)
