@@ -25,11 +25,12 @@ pub fn tell(recovery: Recovery) -> List<Line> {
 
 fn line_for(entry: Entry, recovery: Recovery) -> Line? {
   day = entry.day
+  is_down = recovery.renewal.outages.is_down(day)
   match entry.event {
     :charged(occasion, outcome) => Line {
       day,
       tone: tone_of(outcome, day > recovery.subscriber.renews_on),
-      title: "{name_charge(occasion)} {verdict(outcome)}",
+      title: "{name_charge(occasion, is_down)} {verdict(outcome)}",
       detail: explain_outcome(outcome, recovery),
     }
     :looked_up(outcome) => lookup_line(day, outcome, recovery)
@@ -91,13 +92,15 @@ fn tone_of(outcome: Outcome?, is_late: Bool) -> Stage {
   }
 }
 
-table name_charge(occasion: Occasion) -> Str {
-  :renewal     => "The renewal"
-  :resend      => "The resent charge"
-  :new_card    => "The new card"
-  :payday      => "The payday retry"
-  :scheduled   => "The retry"
-  :last_chance => "A retry on the last day of grace"
+// If an outage begins on what was to be the last day of grace, that day doesn't count after all.
+table name_charge(occasion: Occasion, is_down: Bool) -> Str {
+  :renewal     | _     => "The renewal"
+  :resend      | _     => "The resent charge"
+  :new_card    | _     => "The new card"
+  :payday      | _     => "The payday retry"
+  :scheduled   | _     => "The retry"
+  :last_chance | true  => "The retry"
+  :last_chance | false => "A retry on the last day of grace"
 }
 
 table verdict(outcome: Outcome?) -> Str {
