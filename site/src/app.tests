@@ -40,6 +40,16 @@ test "a reset can be undone" {
   expect tab.value("Grace period") == "12"
 }
 
+test "undoing a reset keeps what another tab has changed since" {
+  (first, second) = (open_tab("/"), open_tab("/"))
+  first.type("Grace period", "12")
+  first.click("Reset policy")
+  second.type("Retries", "5")
+  first.click("Undo")
+  wait(100ms)
+  expect second.value("Grace period") == "12" and second.value("Retries") == "5"
+}
+
 test "the page fits a phone, and keeps today's column in view" {
   tab = open_tab("/")
   tab.resize(390, 800)
