@@ -1,4 +1,5 @@
 import test_tabs { css, open_blank_tab, open_tab, wait }
+import ./billing/policy { Knob }
 import ./views/driver { expect_board_on, inject }
 
 with test_tabs
@@ -48,6 +49,36 @@ test "undoing a reset keeps what another tab has changed since" {
   first.click("Undo")
   wait(100ms)
   expect second.value("Grace period") == "12" and second.value("Retries") == "5"
+}
+
+test "Undo brings back every setting but one that's been changed since, in either tab" {
+  (first, second) = (open_tab("/"), open_tab("/"))
+  editor = if each(true, false) { first } else { second }
+  payday = "Wait for payday if funds are short"
+  for changed in Knob.all {
+    for knob in Knob.all { first.type(knob.title, "4") }
+    first.click(payday)
+    waits = first.is_checked(payday)
+    first.click("Reset policy")
+    editor.type(changed.title, "5")
+    first.click("Undo")
+    wait(100ms)
+    for tab in [first, second] {
+      expect Knob.all.map(it => tab.value(it.title))
+        == Knob.all.map(it => "{if it == changed { 5 } else { 4 }}")
+      expect tab.is_checked(payday) == waits
+    }
+  }
+}
+
+test "Undo leaves the payday switch off if it's been turned off since" {
+  tab = open_tab("/")
+  tab.type("Grace period", "12")
+  tab.click("Reset policy")
+  tab.click("Wait for payday if funds are short")
+  tab.click("Undo")
+  expect not tab.is_checked("Wait for payday if funds are short")
+  expect tab.value("Grace period") == "12"
 }
 
 test "the page fits a phone, and keeps today's column in view" {
