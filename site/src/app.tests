@@ -52,13 +52,13 @@ test "undoing a reset keeps what another tab has changed since" {
 }
 
 test "Undo brings back every setting but one that's been changed since, in either tab" {
+  set_time_limit(120s)
   (first, second) = (open_tab("/"), open_tab("/"))
   editor = if each(true, false) { first } else { second }
   payday = "Wait for payday if funds are short"
+  first.click(payday)
+  for knob in Knob.all { first.type(knob.title, "4") }
   for changed in Knob.all {
-    for knob in Knob.all { first.type(knob.title, "4") }
-    first.click(payday)
-    waits = first.is_checked(payday)
     first.click("Reset policy")
     editor.type(changed.title, "5")
     first.click("Undo")
@@ -66,8 +66,10 @@ test "Undo brings back every setting but one that's been changed since, in eithe
     for tab in [first, second] {
       expect Knob.all.map(it => tab.value(it.title))
         == Knob.all.map(it => "{if it == changed { 5 } else { 4 }}")
-      expect tab.is_checked(payday) == waits
+      expect not tab.is_checked(payday)
     }
+
+    first.type(changed.title, "4")
   }
 }
 

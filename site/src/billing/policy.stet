@@ -58,3 +58,15 @@ pub fn Policy.turned(self, knob: Knob, value: Int) -> Policy {
     :reminder_gap => Policy { ..self, reminder_gap: value }
   }
 }
+
+// Undoes a reset, but keeps each setting that's been changed since.
+pub fn Policy.restored(self, before_reset: Policy) -> Policy {
+  usual = Policy {}
+  var merged = copy before_reset
+  for knob in Knob.all {
+    if @get(knob) != usual.get(knob) { merged = merged.turned(knob, @get(knob)) }
+  }
+
+  if @waits_for_payday != usual.waits_for_payday { merged.waits_for_payday = @waits_for_payday }
+  merged
+}

@@ -2,7 +2,7 @@
 // it.
 import storage
 import ../billing/outages { Outage, Outages }
-import ../billing/policy { Policy }
+import ../billing/policy { Knob, Policy }
 import ../simulation/comparison { Comparison }
 import ../simulation/month { Month }
 import ../world/population
@@ -17,7 +17,21 @@ pub live subscribers = population.generate(population.usual_seed)
 pub live june = Month(@subscribers, @chosen_policy, @chosen_outages)
 pub live audits = Comparison(@june)
 
-pub fn set_policy(chosen: Policy) { @saved_policy.set(chosen) }
+// Each change is made to the newest saved policy, so that none puts back an old copy of the rest.
+pub fn turn(knob: Knob, setting: Int) {
+  @saved_policy.change(it => { it = it.turned(knob, setting) })
+}
+
+pub fn set_waits_for_payday(waits: Bool) {
+  @saved_policy.change(it => { it.waits_for_payday = waits })
+}
+
+// Returns the policy that it replaced.
+pub fn reset_policy() -> Policy { @saved_policy.change(it => replace(edit it, Policy {})) }
+
+pub fn undo_reset(before: Policy) {
+  @saved_policy.change(it => { it = it.restored(before) })
+}
 
 pub fn set_outage(outage: Outage, is_down: Bool) {
   @saved_outages.change(it => it.set_all(outage, is_down))

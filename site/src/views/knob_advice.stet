@@ -37,7 +37,7 @@ view Offer(knob: Knob, trial: Trial) {
     class="plain suggestion"
     disabled={advice.is_stale}
     on.click={
-      settings.set_policy(settings.chosen_policy.turned(knob, trial.setting))
+      settings.turn(knob, trial.setting)
       Window.focus("knob-{knob.name}")
     }
   >

@@ -10,9 +10,8 @@ import ./knob_advice { GainBars, Suggestion }
 action reset() {
   restart if running
 
-  tuned = copy settings.chosen_policy
-  settings.set_policy(Policy {})
-  if await toasts.show_with_button("The policy was reset.", "Undo") { settings.set_policy(tuned) }
+  tuned = settings.reset_policy()
+  if await toasts.show_with_button("The policy was reset.", "Undo") { settings.undo_reset(tuned) }
 }
 
 pub view PolicyPanel() {
@@ -72,7 +71,7 @@ view Slider(knob: Knob) {
       min={knob.least}
       max={knob.most}
       value={@setting}
-      on.input={settings.set_policy(settings.chosen_policy.turned(knob, value))}
+      on.input={settings.turn(knob, value)}
     />
   </div>
 }
@@ -83,10 +82,7 @@ view PaydaySwitch() {
       type="checkbox"
       role="switch"
       checked={settings.chosen_policy.waits_for_payday}
-      on.change={settings.set_policy(Policy {
-        ..settings.chosen_policy,
-        waits_for_payday: checked,
-      })}
+      on.change={settings.set_waits_for_payday(checked)}
     />
     "Wait for payday if funds are short"
   </label>
