@@ -100,3 +100,15 @@ test "an outage puts the suggestions out of date too" {
   wait(1s)
   expect tab.texts(offer) != calm
 }
+
+test "a slider that has a green bar isn't said to be at its best" {
+  tab = open_tab("/")
+  tab.type("Grace period", "4")
+  tab.type("Retry funds every", "7")
+  tab.type("Retry holds every", "6")
+  tab.type("Reminders", "0")
+  wait(1s)
+  expect tab.count(css(".knob-funds_gap .up")) == 1
+  expect tab.texts(css(".knob-funds_gap .suggestion, .knob-funds_gap .at-best"))
+    == ["Try 3: +$0.58"]
+}
