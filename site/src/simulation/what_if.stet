@@ -30,5 +30,13 @@ pub fn Experiment.run(self, knob: Knob, setting: Int) -> Trial {
 
 // Returns none if no setting would gain a dollar.
 pub fn best(trials: [Trial]) -> Trial? {
+  // A slider is at its best only if no setting would earn more, and otherwise none beats the offer.
+  claim match result {
+    none => every it in trials { it.gain <= 0.00 }
+    some(offer) => trials.has(offer)
+      and offer.gain > 0.00
+      and every it in trials { it.gain <= offer.gain }
+  }
+
   trials.filter(it => it.gain >= 1.00).max_by(it => it.gain)
 }
