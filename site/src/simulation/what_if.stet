@@ -28,7 +28,6 @@ pub fn Experiment.run(self, knob: Knob, setting: Int) -> Trial {
   Trial { setting, gain: forecast.net() - @net }
 }
 
-// Returns none if no setting would gain a dollar.
 pub fn best(trials: [Trial]) -> Trial? {
   // A slider is at its best only if no setting would earn more, and otherwise none beats the offer.
   claim match result {
@@ -38,5 +37,5 @@ pub fn best(trials: [Trial]) -> Trial? {
       and every it in trials { it.gain <= offer.gain }
   }
 
-  trials.filter(it => it.gain >= 1.00).max_by(it => it.gain)
+  trials.filter(it => it.gain > 0.00).max_by(it => it.gain)
 }

@@ -8,8 +8,11 @@ pub fn dollars(amount: Usd) -> Text {
   "{sign}${whole.with_commas()}"
 }
 
+// A change of under a dollar is given in cents, so that it doesn't look like none at all.
 pub fn gain(amount: Usd) -> Text {
-  if amount > 0.00 { "+{dollars(amount)}" } else { dollars(amount) }
+  if amount == 0.00 { return "$0" }
+  (sign, size) = if amount > 0.00 { ("+", amount) } else { ("−", -amount) }
+  if size < 1.00 { "{sign}${size}" } else { "{sign}{dollars(size)}" }
 }
 
 pub fn percent(part: Int, whole: Int) -> Text {
@@ -17,4 +20,6 @@ pub fn percent(part: Int, whole: Int) -> Text {
 }
 
 expect dollars(1234.50) == "$1,235" and dollars(-7.20) == "−$7" and dollars(-0.20) == "$0"
+expect [gain(7.20), gain(-1.00), gain(0.30), gain(-0.99)] == ["+$7", "−$1", "+$0.30", "−$0.99"]
+expect gain(0.00) == "$0"
 expect percent(2, 3) == "67%" and percent(0, 0) == "0%"
