@@ -6,6 +6,14 @@ A subscription billing console that chooses when to retry each declined renewal,
     stet prove
     stet test           # a few tests need Chromium
 
+## Questions for the owner
+
+The rules allow each of these, and the brief doesn't settle them. The figures are for the starting policy.
+
+1. **Should grace stretch to an expected payday?** It doesn't. The retry is brought forward to the last day of grace, and 117 of the 313 people who are canceled go before the payday that the console expects.
+2. **Should a retry count if it's declined just as an outage begins?** It does, since the bank answered it. With Retries at 1 and an outage on June 11–17, Diego Ueda's retry goes on June 11, his hold lifts on June 12, and he's canceled on June 24 without another try. He's canceled with no outage too. The alternative is one free retry after an outage.
+3. **Is a charge late if it took the money on its day, but timed out?** It counts as "Recovered", and costs a day past due for each day that it's unknown. With an outage on June 11–17, that's 110 people and $287. The alternative is to move them to "Paid on time" once it's known.
+
 ## Using it
 
 - **Play the month,** or drag along the chart at the top. Each dot is a subscriber, above the day on which they renew.
@@ -13,7 +21,7 @@ A subscription billing console that chooses when to retry each declined renewal,
 - **Inject an outage,** or press a day under the dots. Safeguards counts who was harmed, beside a careless biller that's there only for comparison and keeps none of the rules.
 - **Read anyone's timeline** by picking their dot, or their name under Subscribers. The other two tables follow each kind of failure, and each day's renewals, to their ends.
 
-The browser remembers the policy and the outages.
+The browser remembers the policy and the outages. Undoing a reset of the policy keeps any setting that's been changed since.
 
 | Failure | What the console does |
 |-|-|
@@ -35,8 +43,8 @@ These are **proved** for every subscriber, policy and pattern of outages, in [re
 5. Nobody is canceled until they've been declined, and have then had every day of their grace with the processor up.
 6. Nobody is canceled whose money was taken, whose charge has an unknown outcome, who has a new card on file, or whose card never had anything wrong with it.
 7. No charge is sent from an outage's second day until it ends, and no reminder on any of its days.
-8. Nobody gets more retries or reminders than the policy allows. A charge that never arrived isn't counted, and nor is one on a new card.
-9. Neither of those uses up a retry. Nobody who's short of funds or on hold is canceled with a retry left, unless their card was tried that same day.
+8. Nobody gets more retries or reminders than the policy allows. A charge that never arrived doesn't use up a retry, and nor does one on a new card.
+9. Nobody who's short of funds or on hold is canceled with a retry left, unless their card was tried that same day.
 10. Every renewal ends up paid or canceled, by the last day that the page shows.
 
 These are proved too, **up to a point:**
@@ -47,13 +55,15 @@ These are proved too, **up to a point:**
 | A [month](site/src/simulation/month.stet) follows each of its subscribers to the end, under its own policy and outages. | That the page gives it what the controls say is only tested. |
 | The ledger and the date of cancellation [bear out](site/src/simulation/promises.stet) a renewal's status on any day. The [tallies](site/src/simulation/tally.stet) have the right count and amount for each status, and each dot has its subscriber's status. | From an outage's second day, the claim lets a declined renewal show either its decline or "Held by outage". Which it shows is only tested, as are the totals across statuses, and that everyone gets a dot. |
 | The journal behind a timeline has each charge, answer, reminder and cancellation on its real day, and makes none up. | Its other entries, and the sentences that tell it, are only tested. |
-| The [forecast](site/src/simulation/forecast.stet) is only given settled renewals. It collects just what the processor took, and counts just those who were canceled. | Its costs, and the advice, are only tested. |
-| The console's [audit](site/src/simulation/comparison.stet) reads everyone's real charges and days of grace, and reports anyone who's canceled but would have paid with no outage. | How it spots the other four harms is only tested. |
+| The [forecast](site/src/simulation/forecast.stet) is only given settled renewals. It collects just what the processor took, and counts just those who were canceled. | Its costs are only tested. |
+| The [advice](site/src/simulation/what_if.stet) picks the setting that gains most, whenever one that it tried gains anything. | Trying each setting, and working out its gain, are only tested. |
+| The console's [audit](site/src/simulation/comparison.stet) reads everyone's real charges and days of grace, and reports anyone who's canceled but would have paid with no outage. | How it spots the other four harms is only tested, as are the counts that Safeguards shows. |
 
 These are **only tested:**
 
-- Someone with card trouble who would have been recovered with no outage is also recovered with one. The page also **checks this as it runs,** for each month that it shows, as "Canceled by outage".
+- Someone with card trouble who would have been recovered with no outage is also recovered with one. The page also **checks this as it runs,** and counts anyone who's lost by the day shown as "Canceled by outage".
 - The date of every charge, reminder and day of grace. They're compared with a [separate model](site/src/model.tests) on generated subscribers, policies and outages. A [shorter one](site/src/calm_model.tests) checks each ending when there's no outage.
+- What a timeline says about grace, and about the day of the next retry. That day is kept unless an outage or a new card comes first.
 - How the made-up banks and people behave, such as when a new card turns up, and all that the careless biller does.
 - The tables' rows, and all that the page draws. Page tests read it back, and compare its figures with the model.
 
@@ -62,7 +72,7 @@ These are **only tested:**
 - Time moves in whole days. Outages fall in June, and the last renewals are followed into July. There's one period, so nobody renews again.
 - An outage comes without warning. That day's charges time out, and some have taken the money. From its second day, charges are held.
 - Grace starts the day after the first decline, and also stands still while an outcome is unknown. A retry that would come too late is brought forward to the last day of grace.
-- Resending a lost charge doesn't use up a retry, and nor does charging a new card. A new card always works.
+- A new card always works.
 - The tables blame a timeout or an outage only until a decline turns up behind it.
 - An outage gives people longer to reach payday, so it can lower the number canceled while it raises the costs.
 - All rates and costs are invented, and failures are commoner than they would be in a real business. The advice is about this one month, and varies one slider at a time.
