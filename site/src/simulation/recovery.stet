@@ -217,6 +217,9 @@ fn Recovery.charge_if_due(edit self, today: Day) {
   prove schedule.declines_heard(@renewal) == tries_used(@ledger.charges)
   prove @renewal.card > 0 or tries_used(@ledger.charges) <= @policy.retries
 
+  // So no money has been taken yet.
+  prove payments(@ledger.charges) == 0
+
   @renewal.begin_charge(today)
   reply = @ledger.charge(@subscriber, @renewal.card, today, @renewal.outages)
   if reply is some(outcome) { @renewal.record_answer(today, outcome) }
