@@ -6,7 +6,7 @@ import ./billing/outages { Outages }
 import ./world/population
 import ./world/subscriber { Subscriber }
 
-data Ending { ends_on: Int, is_paid: Bool }
+data Ending { ends_on: Int, is_paid: Bool, days_late: Int }
 
 fn ending_of(subscriber: Subscriber, policy: Policy) -> Ending {
   (luck, due) = (subscriber.luck, subscriber.renews_on)
@@ -18,14 +18,17 @@ fn ending_of(subscriber: Subscriber, policy: Policy) -> Ending {
     else => 1000
   }
 
-  if asked_on >= good_from { return Ending { ends_on: heard_on, is_paid: true } }
+  if asked_on >= good_from {
+    return Ending { ends_on: heard_on, is_paid: true, days_late: asked_on - due }
+  }
 
   deadline = heard_on + policy.grace_days
   var chances = retry_days(subscriber, policy, asked_on, heard_on).filter(day => day >= good_from)
   if luck.trouble == :expired_card(true) { chances.push(heard_on + 2) }
   if reply_delay(subscriber, policy) is some(days) { chances.push(heard_on + days) }
   paid_on = chances.min() else 1000
-  Ending { ends_on: min(paid_on, deadline), is_paid: paid_on <= deadline }
+  ends_on = min(paid_on, deadline)
+  Ending { ends_on, is_paid: paid_on <= deadline, days_late: ends_on - due }
 }
 
 fn retry_days(subscriber: Subscriber, policy: Policy, asked_on: Int, heard_on: Int) -> List<Int> {
@@ -53,6 +56,7 @@ fn expect_same(subscriber: Subscriber, policy: Policy) {
   followed = recovery.follow(subscriber, policy, Outages {})
   expect ending.ends_on == subscriber.renews_on + followed.stages.size - 1
   expect ending.is_paid == (followed.renewal.standing() == :paid)
+  expect ending.days_late == followed.days_late()
 }
 
 test "with no outage, the ending is as calculated for anyone" (

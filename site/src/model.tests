@@ -31,7 +31,18 @@ pub fn outages_on(down: [Int]) -> Outages {
   outages
 }
 
-pub fn Fate.is_late(self) -> Bool { @ends_on > @subscriber.renews_on }
+// The days past due end on the day of the charge that took the money, or else at the cancellation.
+pub fn Fate.days_late(self) -> Int {
+  (@charges.first_where(it => it.outcome == :approved)?.day else @ends_on) - @subscriber.renews_on
+}
+
+pub fn Fate.is_late(self) -> Bool { @days_late() > 0 }
+
+pub fn Fate.is_on_time_by(self, day: Int) -> Bool { not @is_late() and @ends_on <= day }
+
+pub fn Fate.cost_in_cents(self) -> Int {
+  30 * @charges.size + 20 * @reminders.size + @subscriber.plan.price.units / 50 * @days_late()
+}
 
 pub fn Fate.is_open_on(self, day: Int) -> Bool { @subscriber.renews_on <= day < @ends_on }
 
@@ -43,13 +54,13 @@ pub fn Fate.stage_on(self, day: Int) -> Stage {
   if day < @subscriber.renews_on { return :upcoming }
   if @is_canceled_by(day) { return :canceled }
   if @is_recovered_by(day) { return :recovered }
-  if not @is_late() { return :paid }
+  if @is_on_time_by(day) { return :paid }
   if is_in_doubt(@charges, day) { return :unknown }
   if day < @charges[0].day or day >= (@new_card_on else far_off) { :held } else { @trouble() }
 }
 
 pub fn Fate.failure_by(self, day: Int) -> Stage? {
-  if day < @subscriber.renews_on or not @is_late() { return none }
+  if day < @subscriber.renews_on or @is_on_time_by(day) { return none }
   if day >= (declined_on(@charges) else far_off) {
     @trouble()
   } else {

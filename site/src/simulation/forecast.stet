@@ -1,5 +1,6 @@
 // What a policy earns by the time that every renewal is settled. The costs are invented, and are
 // what stops the longest grace and the most retries from always being best.
+import ../billing/calendar { Day }
 import ../world/subscriber { Usd }
 import ./promises { payments }
 import ./recovery { Recovery }
@@ -30,6 +31,13 @@ pub fn Forecast.add(edit self, recovery: Recovery) {
   claim @canceled_count
     == old @canceled_count + if recovery.renewal.canceled_on is none { 0 } else { 1 }
 
+  // No day after the money was taken is costed as past due.
+  claim every charge in recovery.ledger.charges {
+    if charge.outcome == :approved {
+      @costs.units == old @costs.units + cents_spent(recovery, charge.day)
+    }
+  }
+
   price = recovery.subscriber.plan.price
   if recovery.renewal.standing() == :paid { @collected += price } else { @canceled_count += 1 }
   @costs += charge_fee * recovery.ledger.charges.size + reminder_cost * recovery.reminders.size
@@ -37,6 +45,14 @@ pub fn Forecast.add(edit self, recovery: Recovery) {
 }
 
 pub fn Forecast.net(self) -> Usd { @collected - @costs }
+
+// What a renewal costs if it's past due until `end`.
+spec fn cents_spent(recovery: Recovery, end: Day) -> Int {
+  who = recovery.subscriber
+  charge_fee.units * recovery.ledger.charges.size
+    + reminder_cost.units * recovery.reminders.size
+    + who.plan.price.units * late_day_percent / 100 * (end - who.renews_on)
+}
 
 spec fn cents_taken(recovery: Recovery) -> Int {
   payments(recovery.ledger.charges) * recovery.subscriber.plan.price.units

@@ -1,4 +1,5 @@
-import ./samples { sample_month }
+import ../model { fate_of }
+import ./samples { hard_cases, sample_month }
 
 test "the forecast takes fees, reminders and late days off what's collected" {
   forecast = Forecast.of(sample_month().recoveries)
@@ -8,4 +9,11 @@ test "the forecast takes fees, reminders and late days off what's collected" {
   // Ben is 4 days late, Cleo 7, Dev 1 and Eve 3.
   expect forecast.costs.units == 8 * 30 + 5 * 20 + 4 * 58 + 7 * 158 + 58 + 3 * 24
   expect forecast.net() == 142.92
+}
+
+test "each renewal costs what the model says, in hard cases" (seed: u16) {
+  for case in hard_cases(seed) {
+    expect Forecast.of([case.follow()]).costs.units
+      == fate_of(case.who, case.policy, case.down).cost_in_cents()
+  }
 }

@@ -62,8 +62,8 @@ pub spec fn bears_out(recovery: Recovery, stage: Stage, day: Day) -> Bool {
   is_owed = due <= day and not (is_paid_by(charges, day) or is_unknown or is_canceled)
   match stage {
     :upcoming => day < due
-    :paid => is_paid_by(charges, day) and is_paid_by(charges, due)
-    :recovered => is_paid_by(charges, day) and not is_paid_by(charges, due)
+    :paid => is_paid_by(charges, day) and was_taken_on(charges, due)
+    :recovered => is_paid_by(charges, day) and not was_taken_on(charges, due)
     :canceled => is_canceled
     :unknown => is_unknown
     :held => is_owed and renewal.outages.is_down(day) and renewal.outages.is_down(day - 1)
@@ -74,6 +74,12 @@ pub spec fn bears_out(recovery: Recovery, stage: Stage, day: Day) -> Bool {
   }
 }
 
+// A payment dates from the day on which its charge was sent, whenever the console hears of it.
+pub spec fn was_taken_on(charges: [Charge], day: Day) -> Bool {
+  any it in charges { it.outcome == :approved and it.day == day }
+}
+
+// Says whether the console has heard of a payment by the end of this day.
 pub spec fn is_paid_by(charges: [Charge], day: Day) -> Bool {
   any it in charges {
     it.outcome == :approved and it.told_on is some(told) and told <= day

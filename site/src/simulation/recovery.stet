@@ -8,7 +8,7 @@ import ../world/processor { Charge, Ledger }
 import ../world/subscriber { CardSource, Subscriber, max_lookup_days }
 import ./promises {
   agrees, bears_out, could_be_retried, is_paid_by, is_unknown_on, leaves_dead_cards_alone, payments,
-  tries_used, waits_for_each_outcome,
+  tries_used, waits_for_each_outcome, was_taken_on,
 }
 import ./stage { Stage, stage_for }
 
@@ -163,7 +163,15 @@ pub fn Recovery.stage_on(self, day: Day) -> Stage {
   @stages[min(day - @subscriber.renews_on, @stages.size - 1)]
 }
 
-pub fn Recovery.days_late(self) -> Int { @stages.size - 1 }
+// Counts the days past due, which end when the money is taken or the subscription is canceled.
+pub fn Recovery.days_late(self) -> Int {
+  spec end = @subscriber.renews_on + result
+  claim if @is_finished() {
+    was_taken_on(@ledger.charges, end) or @renewal.canceled_on == end
+  }
+
+  @stages.size - 1
+}
 
 pub fn Recovery.attempts_by(self, day: Day) -> Int { @renewal.attempts.count(it => it.day <= day) }
 

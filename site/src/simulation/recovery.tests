@@ -79,7 +79,8 @@ fn expect_same(fate: Fate, followed: Recovery) {
   expect followed.reminders == fate.reminders
   expect followed.renewal.grace_spent == fate.grace
   expect followed.renewal.standing() == if fate.is_paid { :paid } else { :canceled }
-  expect fate.subscriber.renews_on + followed.days_late() == fate.ends_on
+  expect fate.subscriber.renews_on + followed.stages.size - 1 == fate.ends_on
+  expect followed.days_late() == fate.days_late()
   for day in fate.subscriber.renews_on - 1..=fate.ends_on + 1 {
     expect followed.stage_on(day) == fate.stage_on(day)
   }

@@ -4,6 +4,7 @@ import ../billing/calendar { Day, days_in_month }
 import ../billing/renewal { Answer }
 import ../world/subscriber { Usd }
 import ./month { Month }
+import ./promises { is_paid_by, was_taken_on }
 import ./recovery { Recovery }
 import ./stage { Stage, open_stages, stage_for }
 import ./tally { Tally }
@@ -74,6 +75,13 @@ fn outcomes_in(totals: Tally) -> Outcomes {
 // Says what's known to have gone wrong. A timeout or an outage is blamed only until a decline turns
 // up behind it.
 fn failure_of(recovery: Recovery, today: Day) -> Stage? {
+  // Every renewal that's due has a failure, until it's known to have been paid on its day.
+  spec charges = recovery.ledger.charges
+  spec due = recovery.subscriber.renews_on
+  claim if recovery.is_finished() {
+    (result is none) == (today < due or (is_paid_by(charges, today) and was_taken_on(charges, due)))
+  }
+
   for attempt in recovery.renewal.attempts {
     if attempt.answer is some(Answer { day, outcome: :declined(reason) }) and day <= today {
       return stage_for(:past_due(reason), true)

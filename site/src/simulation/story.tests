@@ -119,6 +119,18 @@ test "a story tells the model's events in order, and no others" (seed: u16) {
   }
 }
 
+test "a check that finds the money names its day, in the color of the status" (seed: u16) {
+  for case in hard_cases(seed) {
+    fate = fate_of(case.who, case.policy, case.down)
+    payment = fate.charges.first_where(it => it.outcome == :approved) else continue
+    ending = tell(case.follow()).last() else panic("there's no story")
+    expect ending.tone == fate.stage_on(ending.day)
+    if payment.heard_on > payment.day {
+      expect ending.detail.contains("taken on {date(payment.day)},")
+    }
+  }
+}
+
 // Reads the last day that a line names, whether as "June 8" or as "in 3 days".
 fn day_promised(line: Line) -> Int? {
   words = line.detail.words().list()

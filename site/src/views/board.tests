@@ -10,7 +10,7 @@ test "the page opens in the middle of the month, with figures and dots that matc
 
 test "pointing at a dot names its subscriber, and a click opens their timeline" {
   tab = open_tab("/")
-  first_paid = fates().first_where(it => it.subscriber.renews_on == 2 and not it.is_late())
+  first_paid = fates().first_where(it => it.subscriber.renews_on == 2 and it.is_on_time_by(18))
   name = first_paid?.subscriber.name else panic("nobody paid on June 2")
 
   // This is the bottom left dot of the second column.

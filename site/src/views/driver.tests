@@ -12,7 +12,7 @@ pub fn dot_count(tab: BrowserTab, stage: Str) -> Int {
 pub fn expect_board_on(tab: BrowserTab, day: Int, chosen: Policy = Policy {}, down: [Int] = []) {
   everyone = fates(chosen, down)
   due = everyone.filter(it => it.subscriber.renews_on <= day)
-  on_time = due.count(it => not it.is_late())
+  on_time = due.count(it => it.is_on_time_by(day))
   open = due.filter(it => it.is_open_on(day))
   recovered = due.filter(it => it.is_recovered_by(day))
   canceled = due.filter(it => it.is_canceled_by(day))

@@ -10,7 +10,7 @@ fn cells(tab: BrowserTab, row: Int, width: Int) -> List<Text> {
 }
 
 fn outcome_cells(group: [Fate], day: Int) -> List<Text> {
-  failed = group.count(it => it.is_late())
+  failed = group.count(it => not it.is_on_time_by(day))
   recovered = group.count(it => it.is_recovered_by(day))
   open = group.count(it => it.is_open_on(day))
   canceled = group.count(it => it.is_canceled_by(day))

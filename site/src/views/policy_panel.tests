@@ -41,7 +41,7 @@ test "the forecast matches the model, and is compared with the starting policy" 
     (luck, price) = (fate.subscriber.luck, fate.subscriber.plan.price.units)
     if fate.is_paid { collected += price }
     costs += if luck.first_charge_times_out and not luck.timeouts_arrive { 60 } else { 30 }
-    costs += price / 50 * (fate.ends_on - fate.subscriber.renews_on)
+    costs += price / 50 * fate.days_late()
   }
 
   canceled = everyone.count(it => not it.is_paid)
@@ -54,10 +54,7 @@ test "the forecast matches the model, and is compared with the starting policy" 
 }
 
 fn net_cents(fate: Fate) -> Int {
-  price = fate.subscriber.plan.price.units
-  fees = 30 * fate.charges.size + 20 * fate.reminders.size
-  credit = price / 50 * (fate.ends_on - fate.subscriber.renews_on)
-  (if fate.is_paid { price } else { 0 }) - fees - credit
+  (if fate.is_paid { fate.subscriber.plan.price.units } else { 0 }) - fate.cost_in_cents()
 }
 
 test "an outage is in both the forecast and the one that it's compared with" {

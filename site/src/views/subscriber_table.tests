@@ -48,7 +48,7 @@ test "what happens on the day that's shown is in the past, and not still to come
   tab = open_tab("/")
   tab.click("Subscribers")
   tab.type("Day shown", "1")
-  tab.click(fates().filter(it => not it.is_late())[0].subscriber.name)
+  tab.click(fates().filter(it => it.is_on_time_by(1))[0].subscriber.name)
   expect tab.texts(css(".past strong")) == ["The renewal went through"]
   expect tab.count(css(".later")) == 0
 }
