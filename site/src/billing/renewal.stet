@@ -103,6 +103,11 @@ pub fn Renewal.standing(self) -> Standing {
 
 pub fn Renewal.is_settled(self) -> Bool { @standing() is :paid | :canceled }
 
+// A payment dates from the day on which its charge was sent, however late the answer came.
+pub fn Renewal.paid_on(self) -> Day? {
+  if @standing() == :paid { @attempts.last()?.day } else { none }
+}
+
 pub fn Renewal.grace_left(self) -> Int { @grace_days - @grace_spent.size }
 
 // This is the last day of grace, if no outage or unknown outcome holds it up from today on.

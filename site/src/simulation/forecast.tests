@@ -6,9 +6,9 @@ test "the forecast takes fees, reminders and late days off what's collected" {
   expect forecast.collected == 161.00 and forecast.canceled_count == 1
 
   // There are 8 charges, and 5 reminders, since Eve pays on the day that her second is due.
-  // Ben is 4 days late, Cleo 7, Dev 1 and Eve 3.
-  expect forecast.costs.units == 8 * 30 + 5 * 20 + 4 * 58 + 7 * 158 + 58 + 3 * 24
-  expect forecast.net() == 142.92
+  // Ben is 4 days late, Cleo 7 and Eve 3. Dev paid on his day, though it was heard of later.
+  expect forecast.costs.units == 8 * 30 + 5 * 20 + 4 * 58 + 7 * 158 + 3 * 24
+  expect forecast.net() == 143.50
 }
 
 test "each renewal costs what the model says, in hard cases" (seed: u16) {

@@ -49,6 +49,8 @@ pub type Recovery {
     @subscriber.renews_on <= charge.day <= (charge.told_on else charge.day) <= @today()
   }
   claim every day in @renewal.grace_spent { day < @today() }
+  // A cancellation is dated by the last day that was run.
+  claim if @renewal.canceled_on is some(end) { end == @today() - 1 }
   // The brief's three rules about charges hold of what the processor really did.
   claim payments(@ledger.charges) <= 1
   claim waits_for_each_outcome(@ledger.charges)
@@ -163,6 +165,9 @@ pub fn Recovery.stage_on(self, day: Day) -> Stage {
   @stages[min(day - @subscriber.renews_on, @stages.size - 1)]
 }
 
+// This is the day on which the ending is known, which can be after the money was taken.
+pub fn Recovery.settled_on(self) -> Day { @subscriber.renews_on + @stages.size - 1 }
+
 // Counts the days past due, which end when the money is taken or the subscription is canceled.
 pub fn Recovery.days_late(self) -> Int {
   spec end = @subscriber.renews_on + result
@@ -170,7 +175,7 @@ pub fn Recovery.days_late(self) -> Int {
     was_taken_on(@ledger.charges, end) or @renewal.canceled_on == end
   }
 
-  @stages.size - 1
+  (@renewal.paid_on() else @settled_on()) - @subscriber.renews_on
 }
 
 pub fn Recovery.attempts_by(self, day: Day) -> Int { @renewal.attempts.count(it => it.day <= day) }
@@ -249,7 +254,7 @@ fn Recovery.close_day(edit self, today: Day) {
   claim if @renewal.is_settled() { @is_finished() } else { @is_running(today + 1) }
 
   @renewal.close_day(today)
-  @stages.push(stage_for(@renewal.standing(), today > @subscriber.renews_on))
+  @stages.push(stage_for(@renewal.standing(), @renewal.paid_on() != @subscriber.renews_on))
   if @renewal.outages.is_down(today) { note(edit @journal, today, :paused) }
   if @renewal.standing() == :canceled { note(edit @journal, today, :canceled) }
 }

@@ -32,7 +32,7 @@ test "a card is replaced by the bank, or by someone who reads their reminders" {
 test "a charge that got through as an outage began is found, and not repeated" {
   recovery = follow_ada(Luck { timeouts_arrive: true }, Outages.between(10, 25))
   expect charge_days(recovery) == [10]
-  expect recovery.stage_on(25) == :unknown and recovery.stage_on(26) == :recovered
+  expect recovery.stage_on(25) == :unknown and recovery.stage_on(26) == :paid
 }
 
 test "a charge that was lost in an outage is sent again when it ends" {
@@ -79,7 +79,7 @@ fn expect_same(fate: Fate, followed: Recovery) {
   expect followed.reminders == fate.reminders
   expect followed.renewal.grace_spent == fate.grace
   expect followed.renewal.standing() == if fate.is_paid { :paid } else { :canceled }
-  expect fate.subscriber.renews_on + followed.stages.size - 1 == fate.ends_on
+  expect followed.settled_on() == fate.ends_on
   expect followed.days_late() == fate.days_late()
   for day in fate.subscriber.renews_on - 1..=fate.ends_on + 1 {
     expect followed.stage_on(day) == fate.stage_on(day)

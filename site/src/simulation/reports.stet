@@ -82,6 +82,7 @@ fn failure_of(recovery: Recovery, today: Day) -> Stage? {
     (result is none) == (today < due or (is_paid_by(charges, today) and was_taken_on(charges, due)))
   }
 
+  if recovery.stage_on(today) == :paid { return none }
   for attempt in recovery.renewal.attempts {
     if attempt.answer is some(Answer { day, outcome: :declined(reason) }) and day <= today {
       return stage_for(:past_due(reason), true)

@@ -15,7 +15,7 @@ test "a row gives away nothing that the console has yet to learn" {
 
 test "a timeout that hid a decline moves to that decline's row" {
   expect failure_rows(sample_month(), 2).map(it => it.outcomes.failed) == [1, 0, 0, 1, 2, 0]
-  expect failure_rows(sample_month(), 3).map(it => it.outcomes.failed) == [1, 0, 1, 1, 1, 0]
+  expect failure_rows(sample_month(), 3).map(it => it.outcomes.failed) == [1, 0, 1, 1, 0, 0]
 }
 
 test "a hidden decline is blamed even if it's recovered on the day that it's found" {

@@ -4,7 +4,7 @@
 //   Ada   $12, June 1   pays on time.
 //   Ben   $29, June 1   is short of funds, and is recovered on payday, June 5.
 //   Cleo  $79, June 1   has a closed card, and is canceled on June 8.
-//   Dev   $29, June 2   times out, and is found on June 3 to have paid.
+//   Dev   $29, June 2   times out, and is found on June 3 to have paid on time.
 //   Eve   $12, June 2   times out, is found on June 3 to have an expired card, and pays on June 5.
 //   Finn  $79, June 4   pays on time.
 import random { Rng }

@@ -29,7 +29,7 @@ fn line_for(entry: Entry, recovery: Recovery) -> Line? {
   match entry.event {
     :charged(occasion, outcome) => Line {
       day,
-      tone: tone_of(outcome, day > recovery.subscriber.renews_on),
+      tone: tone_of(outcome, recovery),
       title: "{name_charge(occasion, is_down)} {verdict(outcome)}",
       detail: explain_outcome(outcome, recovery),
     }
@@ -51,11 +51,16 @@ fn lookup_line(day: Day, outcome: Outcome?, recovery: Recovery) -> Line {
   finding = if outcome is none { "still unknown" } else { "it {verdict(outcome)}" }
   detail = match outcome {
     none => "The processor can't say yet, so nothing is retried."
-    some(:approved) => "It took the money after all, so it isn't sent again."
+    some(:approved) => explain_payment(recovery)
     else => explain_outcome(outcome, recovery)
   }
 
-  Line { day, tone: tone_of(outcome, true), title: "Checked the charge: {finding}", detail }
+  Line { day, tone: tone_of(outcome, recovery), title: "Checked the charge: {finding}", detail }
+}
+
+fn explain_payment(recovery: Recovery) -> Text {
+  day = recovery.renewal.paid_on() else panic("a charge that went through is the payment")
+  "The money was taken on {date(day)}, so the charge isn't sent again."
 }
 
 // A run of paused days gets one line, on the first of them.
@@ -84,7 +89,8 @@ fn cancellation_line(day: Day, recovery: Recovery) -> Line {
   }
 }
 
-fn tone_of(outcome: Outcome?, is_late: Bool) -> Stage {
+fn tone_of(outcome: Outcome?, recovery: Recovery) -> Stage {
+  is_late = recovery.days_late() > 0
   match outcome {
     some(:approved) => stage_for(:paid, is_late)
     some(:declined(decline)) => stage_for(:past_due(decline), is_late)

@@ -39,7 +39,7 @@ test "a timeout is checked before anything else is done" {
 
 test "a timeout that took the money says so" {
   expect story_of(3)[1..] == [
-    "3: Checked the charge: it went through. It took the money after all, so it isn't sent again.",
+    "3: Checked the charge: it went through. The money was taken on June 2, so the charge isn't sent again.",
   ]
 }
 
@@ -72,7 +72,7 @@ test "any story runs from the renewal to its ending" (
   lines = tell(followed)
   expect lines[0].day == who.renews_on
   expect lines.last()?.tone == followed.stage_on(99)
-  expect lines.last()?.day == who.renews_on + followed.days_late()
+  expect lines.last()?.day == followed.settled_on()
 }
 
 // Lists the day of each line that a story should have, and how its title should end. A day's lines

@@ -50,7 +50,7 @@ pub fn Tally.amount(self, stage: Stage) -> Usd { @amounts[Int(stage)] }
 
 pub fn Tally.due_count(self) -> Int { @counts.sum() - @count(:upcoming) }
 
-// These are the renewals that weren't paid on their day, whatever has become of them since.
+// These are the renewals that aren't known to have been paid on their day, however they've ended.
 pub fn Tally.failed_count(self) -> Int { @due_count() - @count(:paid) }
 
 pub fn Tally.open_count(self) -> Int { stage.open_stages.sum(it => @count(it)) }

@@ -16,7 +16,9 @@ pub view Timeline(recovery: Recovery, today: Day) {
     <div class="timeline">
       <Heading recovery={recovery}/>
       <Standing recovery={recovery} today={today}/>
-      if recovery.days_late() > 0 { <DayStrip recovery={recovery} today={today}/> }
+      if recovery.settled_on() > recovery.subscriber.renews_on {
+        <DayStrip recovery={recovery} today={today}/>
+      }
       <Lines class="past" lines={@lines.filter(it => it.day <= today)}/>
       if not @later.is_empty() {
         <h3 class="muted">"Still to come in this simulation"</h3>
@@ -52,12 +54,11 @@ view Standing(recovery: Recovery, today: Day) {
   </dl>
 }
 
-// A tile for each day from the renewal to its ending, which says how the day was counted.
+// A tile for each day from the renewal until its ending is known, which says how the day was
+// counted.
 view DayStrip(recovery: Recovery, today: Day) {
-  first = recovery.subscriber.renews_on
-
   <ol class="days" aria-label="How each day was counted">
-    for day in first..=first + recovery.days_late() {
+    for day in recovery.subscriber.renews_on..=recovery.settled_on() {
       is_down = recovery.renewal.outages.is_down(day)
       <li
         class="stage-{recovery.stage_on(day).name}"
