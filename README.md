@@ -6,14 +6,6 @@ A subscription billing console that chooses when to retry each declined renewal,
     stet prove
     stet test           # a few tests need Chromium
 
-## Questions for the owner
-
-The rules allow each of these, and the brief doesn't settle them. The figures are for the starting policy.
-
-1. **Should grace stretch to an expected payday?** It doesn't. The retry is brought forward to the last day of grace, and 117 of the 313 people who are canceled go before the payday that the console expects.
-2. **Should a retry count if it's declined just as an outage begins?** It does, since the bank answered it. With Retries at 1 and an outage on June 11–17, Diego Ueda's retry goes on June 11, his hold lifts on June 12, and he's canceled on June 24 without another try. He's canceled with no outage too. The alternative is one free retry after an outage.
-3. **Is a charge late if it took the money on its day, but timed out?** It counts as "Recovered", and costs a day past due for each day that it's unknown. With an outage on June 11–17, that's 110 people and $287. The alternative is to move them to "Paid on time" once it's known.
-
 ## Using it
 
 - **Play the month,** or drag along the chart at the top. Each dot is a subscriber, above the day on which they renew.
@@ -46,6 +38,7 @@ These are **proved** for every subscriber, policy and pattern of outages, in [re
 8. Nobody gets more retries or reminders than the policy allows. A charge that never arrived doesn't use up a retry, and nor does one on a new card.
 9. Nobody who's short of funds or on hold is canceled with a retry left, unless their card was tried that same day.
 10. Every renewal ends up paid or canceled, by the last day that the page shows.
+11. Nobody's status is "Paid on time" or "Recovered" before the payment is known, and nobody whose money was taken on their due day is ever "Recovered".
 
 These are proved too, **up to a point:**
 
@@ -54,8 +47,9 @@ These are proved too, **up to a point:**
 | The [schedule](site/src/billing/schedule.stet) calls for a charge or a reminder on just the days that the policy says, and leaves outages out of each gap. | That's about one day's answer. The dates over a whole renewal are only tested. |
 | A [month](site/src/simulation/month.stet) follows each of its subscribers to the end, under its own policy and outages. | That the page gives it what the controls say is only tested. |
 | The ledger and the date of cancellation [bear out](site/src/simulation/promises.stet) a renewal's status on any day. The [tallies](site/src/simulation/tally.stet) have the right count and amount for each status, and each dot has its subscriber's status. | From an outage's second day, the claim lets a declined renewal show either its decline or "Held by outage". Which it shows is only tested, as are the totals across statuses, and that everyone gets a dot. |
+| A renewal that's due [has a failure](site/src/simulation/reports.stet) in the tables, unless it's known to have been paid on time. | Which failure it's given is only tested. |
 | The journal behind a timeline has each charge, answer, reminder and cancellation on its real day, and makes none up. | Its other entries, and the sentences that tell it, are only tested. |
-| The [forecast](site/src/simulation/forecast.stet) is only given settled renewals. It collects just what the processor took, and counts just those who were canceled. | Its costs are only tested. |
+| The [forecast](site/src/simulation/forecast.stet) is only given settled renewals. It collects just what the processor took, and counts just those who were canceled. Someone who pays adds the cost of their charges, their reminders and the days until their money was taken, and of no day after that. | What the canceled cost is only tested, as is the month's total of costs. |
 | The [advice](site/src/simulation/what_if.stet) picks the setting that gains most, whenever one that it tried gains anything. | Trying each setting, and working out its gain, are only tested. |
 | The console's [audit](site/src/simulation/comparison.stet) reads everyone's real charges and days of grace, and reports anyone who's canceled but would have paid with no outage. | How it spots the other four harms is only tested, as are the counts that Safeguards shows. |
 
@@ -65,13 +59,23 @@ These are **only tested:**
 - The date of every charge, reminder and day of grace. They're compared with a [separate model](site/src/model.tests) on generated subscribers, policies and outages. A [shorter one](site/src/calm_model.tests) checks each ending when there's no outage.
 - What a timeline says about grace, and about the day of the next retry. That day is kept unless an outage or a new card comes first.
 - How the made-up banks and people behave, such as when a new card turns up, and all that the careless biller does.
-- The tables' rows, and all that the page draws. Page tests read it back, and compare its figures with the model.
+- The rest of the tables' rows, and all that the page draws. Page tests read it back, and compare its figures with the model.
+
+## What the owner has settled
+
+- **A payment dates from the day on which its charge was sent,** whenever the console hears of it. Until then the renewal is "Outcome unknown", and counts as an open failure.
+  - If that charge was sent on the due day, the renewal is "Paid on time" from the day on which that's known, and is no longer a failure anywhere.
+  - If it was any later charge, the renewal is "Recovered". That includes a charge that was resent, and one that an outage held.
+  - The days past due that are costed end on the day of that charge, or else on the day of cancellation.
+  - A timeline keeps the timeout, each check and a tile for each day until the outcome is known. The check that finds the money says on which day it was taken.
+- **Grace doesn't stretch to a payday by itself.** A retry that would come too late is brought forward to the last day of grace.
+- **A retry that the bank declined counts,** even if an outage began that day.
 
 ## What the brief left open
 
 - Time moves in whole days. Outages fall in June, and the last renewals are followed into July. There's one period, so nobody renews again.
 - An outage comes without warning. That day's charges time out, and some have taken the money. From its second day, charges are held.
-- Grace starts the day after the first decline, and also stands still while an outcome is unknown. A retry that would come too late is brought forward to the last day of grace.
+- Grace starts the day after the first decline, and also stands still while an outcome is unknown.
 - A new card always works.
 - The tables blame a timeout or an outage only until a decline turns up behind it.
 - An outage gives people longer to reach payday, so it can lower the number canceled while it raises the costs.
