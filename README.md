@@ -10,7 +10,7 @@ A subscription billing console that chooses when to retry each declined renewal,
 
 - **Play the month,** or drag along the chart at the top. Each dot is a subscriber, above the day on which they renew.
 - **Tune the policy.** The whole month reruns as you move a slider. Green bars mark the settings that would earn more, and "Try" takes the best.
-- **Inject an outage,** or press a day under the dots. Safeguards counts who was harmed, beside a careless biller that's there only for comparison and keeps none of the rules.
+- **Inject an outage,** or press a day under the dots. The slider only chooses what the button would inject, and the panel lists the outages that are on, or says that none is. Safeguards counts who was harmed, beside a careless biller that's there only for comparison and keeps none of the rules.
 - **Read anyone's timeline** by picking their dot, or their name under Subscribers. The other two tables follow each kind of failure, and each day's renewals, to their ends.
 
 The browser remembers the policy and the outages. Undoing a reset of the policy keeps any setting that's been changed since.

@@ -1,6 +1,7 @@
 .outage-form { --primary: #7c55e6; --ring: #7c55e6; gap: 0.5rem; padding-block: 0.9rem 0.6rem }
 header { display: flex; align-items: baseline; justify-content: space-between }
-output { font-weight: 600; font-variant-numeric: tabular-nums }
+header p { margin: 0; font-weight: 600 }
+output { color: var(--muted-foreground); font-size: 0.86rem; font-variant-numeric: tabular-nums }
 
 .inject { border-color: transparent; background: #6d43dd; color: white }
 .inject:hover { background: #5b32c9 }

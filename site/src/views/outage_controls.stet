@@ -18,8 +18,9 @@ pub view OutageForm() {
   <section class="panel outage-form">
     <header>
       <h2>"Outage"</h2>
-      <output>"{@planned.dates()}, {@planned.days().with_noun("day", "days")}"</output>
+      if settings.june.outages.list().is_empty() { <p>"No outage is on"</p> }
     </header>
+    <output>"Would inject {@planned.dates()}, {@planned.days().with_noun("day", "days")}"</output>
     <range_slider.Slider
       aria-label="Days of the outage"
       low_label="First day down"

@@ -4,6 +4,26 @@ import ./driver { date_shown, dot_count, expect_board_on, inject }
 
 with test_tabs
 
+test "the panel says that no outage is on until one is injected, and again once it's removed" {
+  tab = open_tab("/")
+  expect tab.is_visible("No outage is on") and tab.count(css(".outages li")) == 0
+  tab.click("Inject outage")
+  expect tab.texts(css(".outages li")) == ["Down June 11–17"]
+  expect not tab.is_visible("No outage is on")
+  tab.click("Remove the outage of June 11–17")
+  expect tab.is_visible("No outage is on")
+  tab.click("Outage on June 30")
+  expect not tab.is_visible("No outage is on")
+}
+
+test "the slider's days are only what the button would inject" {
+  tab = open_tab("/")
+  expect tab.texts(css(".outage-form output")) == ["Would inject June 11–17, 7 days"]
+  tab.type("Last day down", "11")
+  expect tab.texts(css(".outage-form output")) == ["Would inject June 11, 1 day"]
+  expect tab.is_visible("No outage is on")
+}
+
 test "an injected outage plays from the day before, holds renewals and cancels nobody" {
   tab = open_tab("/")
   everyone = fates()
