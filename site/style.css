@@ -18,12 +18,13 @@ h3 { margin: 0; font-size: 0.9rem }
   background: var(--card);
 }
 
-/* A stage has the same color wherever it's drawn. */
+/* A stage has the same color wherever it's drawn. The board is dark even on a light page, so a
+   stage's two shades are seen side by side, and have to read as one color. */
 :root { --outage: #9b7bf5 }
 .stage-paid { --stage: light-dark(#9fbfb8, #31605c) }
 .stage-recovered { --stage: light-dark(#12a36b, #3ee6a0) }
 .stage-short_of_funds { --stage: light-dark(#e0a410, #ffcf4a) }
-.stage-bank_hold { --stage: light-dark(#8c8468, #eee8d0) }
+.stage-bank_hold { --stage: #9c6b3f }
 .stage-expired_card { --stage: light-dark(#ec7424, #ff9142) }
 .stage-closed_card { --stage: light-dark(#d955b4, #ff9be0) }
 .stage-unknown { --stage: light-dark(#1f93e0, #4cc3ff) }
