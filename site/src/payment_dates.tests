@@ -84,7 +84,7 @@ test "with no outage, the policy is credited only with those who were late" {
   expect tab.texts(css("tr:has(.stage-unknown) td"))[1..3] == ["37", "37"]
   expect tab.texts(css(".earnings p"))[1..] == ["$79,842", "313 canceled, $3,237 in costs"]
   tab.click("Timeout")
-  expect tab.has_text(css(".report"), "of 37")
+  expect tab.is_visible("1–10 of 37")
 }
 
 test "those who paid as an outage began stop being failures when it ends" {
