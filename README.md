@@ -47,7 +47,7 @@ These are proved too, **up to a point:**
 | The [schedule](site/src/billing/schedule.stet) calls for a charge or a reminder on just the days that the policy says, and leaves outages out of each gap. | That's about one day's answer. The dates over a whole renewal are only tested. |
 | A [month](site/src/simulation/month.stet) follows each of its subscribers to the end, under its own policy and outages. | That the page gives it what the controls say is only tested. |
 | The ledger and the date of cancellation [bear out](site/src/simulation/promises.stet) a renewal's status on any day. The [tallies](site/src/simulation/tally.stet) have the right count and amount for each status, and each dot has its subscriber's status. | From an outage's second day, the claim lets a declined renewal show either its decline or "Held by outage". Which it shows is only tested, as are the totals across statuses, and that everyone gets a dot. |
-| A renewal that's due [has a failure](site/src/simulation/reports.stet) in the tables, unless it's known to have been paid on time. | Which failure it's given is only tested. |
+| A renewal that's due [has a failure](site/src/simulation/reports.stet) just when it isn't known to have been paid on time. | Which failure it's given is only tested, as is what the tables and their filters make of it. |
 | The journal behind a timeline has each charge, answer, reminder and cancellation on its real day, and makes none up. | Its other entries, and the sentences that tell it, are only tested. |
 | The [forecast](site/src/simulation/forecast.stet) is only given settled renewals. It collects just what the processor took, and counts just those who were canceled. Someone who pays adds the cost of their charges, their reminders and the days until their money was taken, and of no day after that. | What the canceled cost is only tested, as is the month's total of costs. |
 | The [advice](site/src/simulation/what_if.stet) picks the setting that gains most, whenever one that it tried gains anything. | Trying each setting, and working out its gain, are only tested. |
