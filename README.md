@@ -24,6 +24,20 @@ The browser remembers the policy and the outages. Undoing a reset of the policy 
 | Timeout | Looks the charge up, and resends it only if it never arrived. |
 | Outage | Holds charges and reminders, and stops the clock on grace. |
 
+## Last call
+
+Three settings aim at the end of grace. All start off, and the careless biller ignores them.
+
+- **Final notice,** of up to 7 days. One notice goes to anyone who's still declined after a day's charge, when that many days of their grace remain after that day. If their whole grace is no longer than that, it goes on the day on which their first decline is heard, even for a bank hold.
+  - It names the day of cancellation, supposing no outage to come. An outage can put that day off, and there's no second notice.
+  - Like a reminder, it costs $0.20, and never goes during an outage or while an outcome is unknown.
+  - It doesn't count against Reminders, and goes even if that's 0. No reminder goes on its day or after.
+  - Subscribers treat it as one more reminder, but always read it, however soon it follows another.
+- **Save the last retry.** The last retry that the policy allows waits for the last day of grace, even past a payday. It adds no retry, and earlier retries, resends and new cards don't wait.
+- **Stretch to payday,** by up to 7 days. If someone's first decline is for short funds, count the calendar days from their due day to their expected payday. If that exceeds the grace period by no more than this setting, their grace is that many days, from the day on which the decline is heard.
+  - That's so whether or not the policy waits for payday. Their grace starts and pauses like anyone's, and the notice, the last retry and "Grace left" all go by it.
+  - The calendar runs longer by this setting.
+
 ## The rules
 
 These are **proved** for every subscriber, policy and pattern of outages, in [renewal.stet](site/src/billing/renewal.stet) and [recovery.stet](site/src/simulation/recovery.stet). Those about charges are proved of the simulated processor's ledger, and not just of what the console believes.
@@ -68,7 +82,7 @@ These are **only tested:**
   - If it was any later charge, the renewal is "Recovered". That includes a charge that was resent, and one that an outage held.
   - The days past due that are costed end on the day of that charge, or else on the day of cancellation.
   - A timeline keeps the timeout, each check and a tile for each day until the outcome is known. The check that finds the money says on which day it was taken.
-- **Grace doesn't stretch to a payday by itself.** A retry that would come too late is brought forward to the last day of grace.
+- **Grace stretches to a payday only as far as Stretch to payday allows.** A retry that would come too late is brought forward to the last day of grace.
 - **A retry that the bank declined counts,** even if an outage began that day.
 
 ## What the brief left open
