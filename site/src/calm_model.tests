@@ -43,12 +43,15 @@ fn retry_days(subscriber: Subscriber, policy: Policy, asked_on: Int, heard_on: I
 fn reply_delay(subscriber: Subscriber, policy: Policy) -> Int? {
   habit = try subscriber.luck.habit
   needed = max(habit.reminders_needed, 1)
-  if needed > policy.reminders or (needed > 1 and policy.reminder_gap < habit.patience) {
-    return none
+  first = if subscriber.luck.trouble is :bank_hold(_) { policy.reminder_gap } else { 0 }
+  var seen = List.filled_by(policy.reminders, i => first + i * policy.reminder_gap)
+  if policy.reminder_gap < habit.patience { seen.truncate(1) }
+  if policy.notice_days > 0 {
+    notice = max(policy.grace_days - policy.notice_days, 0)
+    seen = seen.filter(it => it < notice) + [notice]
   }
 
-  gaps = if subscriber.luck.trouble is :bank_hold(_) { needed } else { needed - 1 }
-  gaps * policy.reminder_gap + habit.reply_days
+  (try seen.get(needed - 1)) + habit.reply_days
 }
 
 fn expect_same(subscriber: Subscriber, policy: Policy) {

@@ -1,6 +1,6 @@
 // A second opinion for the tests, which shares no logic with the simulation. That one steps through
 // the days. This one works out the date of each charge as if no new card would come, then dates the
-// reminders around those, and last cuts both short where a new card turns up.
+// notice and the reminders around those, and last cuts them all short where a new card turns up.
 import ./billing/outages { Outages }
 import ./billing/policy { Policy }
 import ./billing/renewal { Outcome }
@@ -10,12 +10,15 @@ import ./world/subscriber { Subscriber }
 
 pub data Sent { day: Int, heard_on: Int, outcome: Outcome, is_new_card: Bool }
 
+pub data Warning { day: Int, names: Int }
+
 pub data Fate {
   subscriber: Subscriber,
   ends_on: Int,
   is_paid: Bool,
   charges: List<Sent>,
   reminders: List<Int>,
+  notice: Warning?,
   grace: List<Int>,
   new_card_on: Int?,
 }
@@ -41,7 +44,8 @@ pub fn Fate.is_late(self) -> Bool { @days_late() > 0 }
 pub fn Fate.is_on_time_by(self, day: Int) -> Bool { not @is_late() and @ends_on <= day }
 
 pub fn Fate.cost_in_cents(self) -> Int {
-  30 * @charges.size + 20 * @reminders.size + @subscriber.plan.price.units / 50 * @days_late()
+  letters = @reminders.size + if @notice is none { 0 } else { 1 }
+  30 * @charges.size + 20 * letters + @subscriber.plan.price.units / 50 * @days_late()
 }
 
 pub fn Fate.is_open_on(self, day: Int) -> Bool { @subscriber.renews_on <= day < @ends_on }
@@ -89,11 +93,14 @@ pub fn fate_of(subscriber: Subscriber, policy: Policy, down: [Int]) -> Fate {
   var charges = case.first_card_charges()
   grace = case.grace_days(charges)
   var ends_on = paid_on(charges) else grace[policy.grace_days - 1]
-  var reminders = case.reminder_days(charges).filter(day => day <= ends_on)
+  var notice = case.final_notice(charges)
+  quiet_from = notice?.day else ends_on + 1
+  var reminders = case.reminder_days(charges).filter(day => day < quiet_from)
 
-  new_card_on = case.new_card_days(charges, reminders).filter(day => day <= ends_on).min()
+  new_card_on = case.new_card_days(charges, reminders, notice).filter(day => day <= ends_on).min()
   if new_card_on is some(arrival) {
     reminders.retain(day => day < arrival)
+    if quiet_from >= arrival { notice = none }
     charges.retain(it => it.day < arrival)
     if paid_on(charges) is none {
       charges += case.deliver(max(arrival, charges[charges.size - 1].heard_on), true)
@@ -108,6 +115,7 @@ pub fn fate_of(subscriber: Subscriber, policy: Policy, down: [Int]) -> Fate {
     is_paid: paid_on(charges) is not none,
     charges,
     reminders,
+    notice,
     grace: grace.filter(day => day < (new_card_on else far_off)),
     new_card_on,
   }
@@ -209,12 +217,22 @@ fn Case.reminder_days(self, charges: [Sent]) -> List<Int> {
   days
 }
 
+// It goes on the day that has just so many days of grace after it, unless they've paid by then.
+fn Case.final_notice(self, charges: [Sent]) -> Warning? {
+  if @policy.notice_days == 0 { return none }
+  days_after = min(@policy.notice_days, @policy.grace_days)
+  days = [try declined_on(charges)] + @grace_days(charges)
+  day = try days.get(@policy.grace_days - days_after)
+  if paid_on(charges) == day { none } else { Warning { day, names: day + days_after } }
+}
+
 // Banks and people go by the calendar, and don't wait for the processor.
-fn Case.new_card_days(self, charges: [Sent], reminders: [Int]) -> List<Int> {
+fn Case.new_card_days(self, charges: [Sent], reminders: [Int], notice: Warning?) -> List<Int> {
   start = declined_on(charges) else return []
   var days: List<Int> = if @who.luck.trouble == :expired_card(true) { [start + 2] } else { [] }
   habit = @who.luck.habit else return days
-  noticed = reminders.filter(day => not reminders.any(it => day - habit.patience < it < day))
+  var noticed = reminders.filter(day => not reminders.any(it => day - habit.patience < it < day))
+  if notice is some(last) { noticed.push(last.day) }
   if noticed.get(max(habit.reminders_needed, 1) - 1) is some(day) {
     days.push(day + habit.reply_days)
   }

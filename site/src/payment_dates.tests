@@ -1,11 +1,11 @@
 // A payment dates from the day on which its charge was sent, whenever the console hears of it. The
 // figures here are the owner's, for the starting policy.
-import test_tabs { BrowserTab, css, open_tab, wait }
+import test_tabs { BrowserTab, css, open_tab }
 import ./billing/policy { Policy }
 import ./model { outages_on }
 import ./simulation/forecast { Forecast }
 import ./simulation/recovery { Recovery, follow }
-import ./views/driver { inject }
+import ./views/driver { inject, search }
 import ./world/population
 import ./world/subscriber { Usd }
 
@@ -19,12 +19,6 @@ fn recovery_of(name: Str, down: [Int] = []) -> Recovery {
 }
 
 fn cost_of(name: Str, down: [Int] = []) -> Usd { Forecast.of([recovery_of(name, down)]).costs }
-
-fn search(tab: BrowserTab, name: Str) {
-  tab.click("Subscribers")
-  tab.type("Search", name)
-  wait(1s)
-}
 
 // Reads the failure and the status of the subscriber who was searched for.
 fn standing_on(tab: BrowserTab, day: Int) -> List<Text> {

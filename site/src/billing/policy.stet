@@ -4,6 +4,7 @@ import json { Json }
 pub type Count = Int where 0 <= it <= 6
 pub type Gap = Int where 1 <= it <= 7
 pub type Grace = Int where 1 <= it <= 21
+pub type DaysOrOff = Int where 0 <= it <= 7
 
 pub data Policy {
   retries: Count = 2,
@@ -13,6 +14,7 @@ pub data Policy {
   reminders: Count = 2,
   reminder_gap: Gap = 2,
   grace_days: Grace = 7,
+  notice_days: DaysOrOff = 0,
 }
 
 pub Policy is Json
@@ -25,9 +27,13 @@ pub table Knob | title: Str          | least: Int | most: Int | is_days: Bool {
   hold_gap     | "Retry holds every" | 1          | 7         | true
   reminders    | "Reminders"         | 0          | 6         | false
   reminder_gap | "Remind every"      | 1          | 7         | true
+  notice_days  | "Final notice"      | 0          | 7         | true
 }
 
+pub fn Knob.is_off(self, value: Int) -> Bool { @is_days and value == 0 }
+
 pub fn Knob.describe(self, value: Int) -> Text {
+  if @is_off(value) { return "Off" }
   if @is_days { value.with_noun("day", "days") } else { "{value}" }
 }
 
@@ -39,6 +45,7 @@ pub fn Policy.get(self, knob: Knob) -> Int {
     :hold_gap => @hold_gap
     :reminders => @reminders
     :reminder_gap => @reminder_gap
+    :notice_days => @notice_days
   }
 }
 
@@ -56,6 +63,7 @@ pub fn Policy.turned(self, knob: Knob, value: Int) -> Policy {
     :hold_gap => Policy { ..self, hold_gap: value }
     :reminders => Policy { ..self, reminders: value }
     :reminder_gap => Policy { ..self, reminder_gap: value }
+    :notice_days => Policy { ..self, notice_days: value }
   }
 }
 

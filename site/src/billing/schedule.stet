@@ -1,4 +1,4 @@
-// Chooses when to charge and when to remind, from nothing but what the console has been told.
+// Chooses when to charge, remind and give notice, from nothing but what the console has been told.
 import ./calendar { Day }
 import ./outages { days_up }
 import ./policy { Policy }
@@ -11,6 +11,9 @@ pub type Wait =
   | gap(days_left: Int)
   | end_of_grace(day: Day, missed_payday: Day?)
   | no_retries_left
+
+// A final notice names the day of cancellation, supposing no outage to come.
+pub data Notice { sent_on: Day, named_day: Day }
 
 // Why a charge is sent.
 pub type Occasion = renewal | resend | new_card | payday | scheduled | last_chance
@@ -129,4 +132,12 @@ pub fn is_reminder_due(renewal: Renewal, policy: Policy, sent: [Day], today: Day
   // A bank's hold often lifts by itself, so that's the only decline which isn't reported at once.
   if sent.is_empty() and decline != :bank_hold { return true }
   renewal.outages.working_days_since(sent.last() else declined_on, today) >= policy.reminder_gap
+}
+
+// Returns the final notice for someone who has yet to get one, or none if it shouldn't go today.
+pub fn notice_due(renewal: Renewal, policy: Policy, today: Day) -> Notice? {
+  if policy.notice_days == 0 or renewal.outages.is_down(today) { return none }
+  if renewal.standing() is not :past_due(_) { return none }
+  named_day = renewal.grace_ends_on(today)
+  if named_day - today <= policy.notice_days { Notice { sent_on: today, named_day } } else { none }
 }

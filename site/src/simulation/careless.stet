@@ -1,6 +1,7 @@
 // A biller with no safeguards, which shows what they're worth. It has the same number of retries,
 // the same reminders and the same grace, but it takes every failure for a decline, timeouts
-// included, and never notices an outage. Nothing that it does reaches the console's books.
+// included, never notices an outage and gives no last call. Nothing that it does reaches the
+// console's books.
 import ../billing/calendar { Day }
 import ../billing/outages { Outages }
 import ../billing/policy { Policy }
@@ -21,7 +22,7 @@ pub fn follow(subscriber: Subscriber, policy: Policy, outages: Outages) -> Carel
   var card: Card = 0
   for days_late in 0..=policy.grace_days {
     today = subscriber.renews_on + days_late
-    news = subscriber.luck.new_card(subscriber.renews_on, reminders, today)
+    news = subscriber.luck.new_card(subscriber.renews_on, reminders, none, today)
     has_new_card = card == 0 and news is not none
     if has_new_card { card += 1 }
 

@@ -41,6 +41,7 @@ pub fn Forecast.add(edit self, recovery: Recovery) {
   price = recovery.subscriber.plan.price
   if recovery.renewal.standing() == :paid { @collected += price } else { @canceled_count += 1 }
   @costs += charge_fee * recovery.ledger.charges.size + reminder_cost * recovery.reminders.size
+  if recovery.notice is not none { @costs += reminder_cost }
   @costs += Usd.units(price.units * late_day_percent / 100) * recovery.days_late()
 }
 
@@ -50,7 +51,7 @@ pub fn Forecast.net(self) -> Usd { @collected - @costs }
 spec fn cents_spent(recovery: Recovery, end: Day) -> Int {
   who = recovery.subscriber
   charge_fee.units * recovery.ledger.charges.size
-    + reminder_cost.units * recovery.reminders.size
+    + reminder_cost.units * (recovery.reminders.size + if recovery.notice is none { 0 } else { 1 })
     + who.plan.price.units * late_day_percent / 100 * (end - who.renews_on)
 }
 

@@ -3,7 +3,7 @@ import ../billing/calendar { Day, days_in_month }
 import ../billing/outages { Outages }
 import ../billing/policy { Policy }
 import ../billing/renewal { Outcome, Renewal }
-import ../billing/schedule { Occasion, Wait }
+import ../billing/schedule { Notice, Occasion, Wait }
 import ../world/processor { Charge, Ledger }
 import ../world/subscriber { CardSource, Subscriber, max_lookup_days }
 import ./promises {
@@ -18,6 +18,7 @@ pub type Event =
   | looked_up(Outcome?)
   | began_waiting(Wait)
   | reminded(number: Size)
+  | gave_notice(named_day: Day)
   | card_replaced(CardSource)
   | paused
   | canceled
@@ -31,6 +32,7 @@ pub type Recovery {
   pub readonly renewal: Renewal,
   pub readonly ledger: Ledger = Ledger {},
   pub readonly reminders: List<Day> = [],
+  pub readonly notice: Notice? = none,
   pub readonly journal: List<Entry> = [],
   pub readonly stages: List<Stage> = [],
 }
@@ -194,6 +196,7 @@ fn Recovery.run_day(edit self, today: Day) {
   @receive_card(today)
   @check_unknown_outcome(today)
   @charge_if_due(today)
+  @give_notice_if_due(today)
   @remind_if_due(today)
   @close_day(today)
 }
@@ -203,7 +206,7 @@ fn Recovery.receive_card(edit self, today: Day) {
 
   declined_on = @renewal.first_declined_on else return
   if @renewal.card > 0 { return }
-  source = @subscriber.luck.new_card(declined_on, @reminders, today) else return
+  source = @subscriber.luck.new_card(declined_on, @reminders, @notice?.sent_on, today) else return
   @renewal.replace_card()
   note(edit @journal, today, :card_replaced(source))
 }
@@ -240,9 +243,19 @@ fn Recovery.charge_if_due(edit self, today: Day) {
   @note_wait(today)
 }
 
+fn Recovery.give_notice_if_due(edit self, today: Day) {
+  proved require @is_running(today)
+
+  if @notice is not none { return }
+  notice = schedule.notice_due(@renewal, @policy, today) else return
+  @notice = notice
+  note(edit @journal, today, :gave_notice(notice.named_day))
+}
+
 fn Recovery.remind_if_due(edit self, today: Day) {
   proved require @is_running(today)
 
+  if @notice is not none { return }
   if not schedule.is_reminder_due(@renewal, @policy, @reminders, today) { return }
   @reminders.push(today)
   note(edit @journal, today, :reminded(@reminders.size))

@@ -77,6 +77,7 @@ fn expect_same(fate: Fate, followed: Recovery) {
   })
 
   expect followed.reminders == fate.reminders
+  expect followed.notice == fate.notice.map(it => Notice { sent_on: it.day, named_day: it.names })
   expect followed.renewal.grace_spent == fate.grace
   expect followed.renewal.standing() == if fate.is_paid { :paid } else { :canceled }
   expect followed.settled_on() == fate.ends_on

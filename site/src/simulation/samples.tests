@@ -97,5 +97,6 @@ fn draw_policy(edit rng: Rng) -> Policy {
     reminders: rng.between(0, 6),
     reminder_gap: rng.between(1, 7),
     grace_days: rng.between(1, longest_grace),
+    notice_days: if rng.chance(0.5) { rng.between(1, 7) } else { 0 },
   }
 }

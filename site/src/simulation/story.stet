@@ -35,6 +35,12 @@ fn line_for(entry: Entry, recovery: Recovery) -> Line? {
     }
     :looked_up(outcome) => lookup_line(day, outcome, recovery)
     :reminded(number) => Line { day, tone: :upcoming, title: "Reminder {number} sent" }
+    :gave_notice(named_day) => Line {
+      day,
+      tone: :upcoming,
+      title: "Final notice sent",
+      detail: "It names {date(named_day)} as the day of cancellation.",
+    }
     :card_replaced(source) => Line {
       day,
       tone: :paid,
@@ -81,12 +87,12 @@ fn pause_line(day: Day, recovery: Recovery) -> Line? {
 
 fn cancellation_line(day: Day, recovery: Recovery) -> Line {
   grace = recovery.renewal.grace_spent.size.with_noun("day", "days")
-  Line {
-    day,
-    tone: :canceled,
-    title: "Subscription canceled",
-    detail: "It was still unpaid after {grace} of grace.",
+  var detail = "It was still unpaid after {grace} of grace."
+  if recovery.notice is some(notice) and notice.named_day < day {
+    detail.add(" The final notice named {date(notice.named_day)}, but an outage put that off.")
   }
+
+  Line { day, tone: :canceled, title: "Subscription canceled", detail }
 }
 
 fn tone_of(outcome: Outcome?, recovery: Recovery) -> Stage {
@@ -151,5 +157,6 @@ fn brought_forward(day: Day) -> Text {
 
 table explain_card(source: CardSource) -> Str {
   :reissued_by_bank    => "The bank passed on the card that it reissued."
-  :added_by_subscriber => "The subscriber answered a reminder."
+  :answered_reminder => "The subscriber answered a reminder."
+  :answered_notice => "The subscriber answered the final notice."
 }

@@ -106,6 +106,7 @@ fn expected_lines(fate: Fate) -> List<(Int, Text)> {
   }
 
   for i, day in fate.reminders { lines.push((day, "Reminder {i + 1} sent")) }
+  if fate.notice is some(notice) { lines.push((notice.day, "Final notice sent")) }
   if not fate.is_paid { lines.push((fate.ends_on, "Subscription canceled")) }
   lines.sorted_by(it => it.0)
 }
@@ -174,6 +175,22 @@ test "what a story says about grace is true of the model's days of grace" (seed:
 
       if line.detail.contains("No grace is used") { expect left == allowed }
       if line.tone == :canceled { expect line.detail.contains("after {fate.grace.size} day") }
+    }
+  }
+}
+
+test "a story gives the day that a notice named, and says if an outage put it off" (seed: u16) {
+  for case in hard_cases(seed) {
+    fate = fate_of(case.who, case.policy, case.down)
+    lines = tell(case.follow())
+    expect lines.first_where(it => it.title == "Final notice sent")?.detail
+      == fate.notice.map(it => "It names {date(it.names)} as the day of cancellation.")
+
+    ending = lines.first_where(it => it.tone == :canceled) else continue
+    if fate.notice is some(notice) and case.down.any(day => notice.day < day <= notice.names) {
+      expect ending.detail.ends_with("named {date(notice.names)}, but an outage put that off.")
+    } else {
+      expect ending.detail.ends_with("of grace.")
     }
   }
 }

@@ -1,5 +1,5 @@
 // Steps and checks that the page tests share.
-import test_tabs { BrowserTab, css }
+import test_tabs { BrowserTab, css, wait }
 import ../billing/policy { Policy }
 import ../model { fates, worth }
 import ../simulation/stage { Stage }
@@ -41,4 +41,10 @@ pub fn inject(tab: BrowserTab, first: Int, last: Int) {
   tab.type("Last day down", "{last}")
   tab.type("First day down", "{first}")
   tab.click("Inject outage")
+}
+
+pub fn search(tab: BrowserTab, name: Str) {
+  tab.click("Subscribers")
+  tab.type("Search", name)
+  wait(1s)
 }

@@ -11,7 +11,7 @@ pub fn failure_name(failure: Stage) -> Text {
 }
 
 pub fn treatment(failure: Stage, policy: Policy) -> Text {
-  asks = policy.reminders > 0
+  asks = policy.reminders > 0 or policy.notice_days > 0
   match failure {
     :short_of_funds | :bank_hold if policy.retries == 0 => "Not retried, under this policy."
     :short_of_funds if policy.waits_for_payday and policy.retries == 1 => retried("on payday")
@@ -45,6 +45,12 @@ expect treatment(:bank_hold, Policy {})
   == "Retried up to 2 times, 1 day apart. Sooner if grace is ending."
 
 expect treatment(:closed_card, Policy { reminders: 0 }) == "Never retried."
+
+expect treatment(:closed_card, Policy { reminders: 0, notice_days: 1 })
+  == "Never retried. Asks for a new card."
+
+expect treatment(:expired_card, Policy { reminders: 0, notice_days: 1 })
+  == "Never retried. Awaits a reissue, or a new card."
 
 expect treatment(:short_of_funds, Policy { waits_for_payday: false, funds_gap: 3 })
   == "Retried up to 2 times, 3 days apart. Sooner if grace is ending."

@@ -33,6 +33,8 @@ pub view Suggestion(knob: Knob) {
 }
 
 view Offer(knob: Knob, trial: Trial) {
+  setting = if knob.is_off(trial.setting) { "Off" } else { "{trial.setting}" }
+
   <button
     class="plain suggestion"
     disabled={advice.is_stale}
@@ -41,6 +43,6 @@ view Offer(knob: Knob, trial: Trial) {
       Window.focus("knob-{knob.name}")
     }
   >
-    "Try {trial.setting}: {gain(trial.gain)}"
+    "Try {setting}: {gain(trial.gain)}"
   </button>
 }

@@ -29,8 +29,8 @@ pub view PolicyPanel() {
     }
     <p class="muted small-print">
       "Green bars mark the settings that would earn more. "
-      "Each charge costs ${charge_fee}, each reminder ${reminder_cost}, and each day past due "
-      "{late_day_percent}% of the plan."
+      "Each charge costs ${charge_fee}, each reminder or notice ${reminder_cost}, and each day "
+      "past due {late_day_percent}% of the plan."
     </p>
   </section>
 }

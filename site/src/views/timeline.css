@@ -32,6 +32,7 @@ dd { font-weight: 600 }
 }
 
 .days small { font-size: 0.66rem }
+.days .noticed { background: var(--foreground); color: var(--background); font-weight: 600 }
 .days .down { background: #6d43dd; color: white }
 .days .down small { color: inherit }
 .days .ahead { opacity: 0.55 }

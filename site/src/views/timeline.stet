@@ -68,6 +68,7 @@ view DayStrip(recovery: Recovery, today: Day) {
         <b>"{day_of_month(day)} "</b>
         if is_down { <small>"outage"</small> }
         if recovery.renewal.grace_spent.has(day) { <small>"grace"</small> }
+        if recovery.notice?.sent_on == day { <small class="noticed">"notice"</small> }
       </li>
     }
   </ol>

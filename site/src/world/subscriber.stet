@@ -58,36 +58,48 @@ pub data Luck {
 // How long the card network takes to pass on the card that replaced an expired one.
 const reissue_days = 2
 
-pub type CardSource = reissued_by_bank | added_by_subscriber
+pub type CardSource = reissued_by_bank | answered_reminder | answered_notice
 
 // Says whether a new card turns up today, for someone whose renewal failed on `failed_on`.
-pub fn Luck.new_card(self, failed_on: Day, reminders: [Day], today: Day) -> CardSource? {
+pub fn Luck.new_card(self, failed_on: Day, reminders: [Day], notice: Day?, today: Day) -> CardSource? {
   if @trouble == :expired_card(true) and today == failed_on + reissue_days {
     return :reissued_by_bank
   }
 
-  if (try @habit).replies_on(reminders) == today { :added_by_subscriber } else { none }
+  habit = try @habit
+  read_on = try habit.persuaded_on(reminders, notice)
+  if today != read_on + habit.reply_days { return none }
+  if read_on == notice { :answered_notice } else { :answered_reminder }
 }
 
 // This person adds a working card `reply_days` after they've read enough reminders. They don't read
-// one that comes less than `patience` days after the one before.
+// one that comes less than `patience` days after the one before. A final notice is one more
+// reminder, which they always read.
 pub data Habit { reminders_needed: Size = 1, reply_days: Days = 1, patience: Days = 1 }
 
-// Returns the day on which they add a card, given the days on which reminders were sent.
-fn Habit.replies_on(self, reminders: [Day]) -> Day? {
+// Returns the day by which they've read enough, given the days on which each was sent.
+fn Habit.persuaded_on(self, reminders: [Day], notice: Day?) -> Day? {
   var read_count = 0
   for i, day in reminders {
     if i > 0 and day - reminders[i - 1] < @patience { continue }
     read_count += 1
-    if read_count >= @reminders_needed { return day + @reply_days }
+    if read_count >= @reminders_needed { return day }
   }
 
-  none
+  if read_count + 1 >= @reminders_needed { notice } else { none }
 }
 
 test "a reminder that comes too soon goes unread" {
   habit = Habit { reminders_needed: 2, reply_days: 1, patience: 3 }
-  expect habit.replies_on([]) == none
-  expect habit.replies_on([1, 3, 5]) == none
-  expect habit.replies_on([1, 3, 6]) == 7
+  expect habit.persuaded_on([], none) == none
+  expect habit.persuaded_on([1, 3, 5], none) == none
+  expect habit.persuaded_on([1, 3, 6], none) == 6
+  expect Luck { habit }.new_card(1, [1, 3, 6], none, 7) == :answered_reminder
+}
+
+test "a final notice is read however soon it comes, and counts as one reminder" {
+  habit = Habit { reminders_needed: 2, reply_days: 1, patience: 3 }
+  expect habit.persuaded_on([], 4) == none
+  expect Luck { habit }.new_card(1, [1, 3], 4, 5) == :answered_notice
+  expect Luck { habit }.new_card(1, [1, 4], 5, 5) == :answered_reminder
 }

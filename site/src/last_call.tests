@@ -1,0 +1,72 @@
+// The three settings that aim at the end of grace. The names and figures here are the owner's.
+import test_tabs { css, open_tab }
+import ./billing/policy { Policy }
+import ./model { outages_on }
+import ./simulation/forecast { Forecast }
+import ./simulation/recovery { Recovery, follow }
+import ./simulation/story
+import ./views/driver { inject, search }
+import ./world/population
+
+with test_tabs
+
+const week_down = [11, 12, 13, 14, 15, 16, 17]
+
+fn recovery_of(name: Str, chosen: Policy, down: [Int] = []) -> Recovery {
+  found = population.generate(population.usual_seed).first_where(it => it.name == name)
+  follow(found else panic("there's no such subscriber"), chosen, outages_on(down))
+}
+
+fn headlines(followed: Recovery) -> List<Text> {
+  story.tell(followed).map(it => "{it.day}: {it.title}")
+}
+
+fn notice_of(followed: Recovery) -> (Int, Int)? {
+  followed.notice.map(it => (it.sent_on, it.named_day))
+}
+
+test "a final notice follows the reminders, and can bring a new card on the day that it names" {
+  quinn = recovery_of("Quinn Farah", Policy { notice_days: 3 })
+  expect quinn.reminders == [1, 3] and notice_of(quinn) == (5, 8)
+  expect quinn.stage_on(7) == :expired_card and quinn.stage_on(8) == :recovered
+  expect story.tell(quinn).filter(it => it.day == 8)[0].detail
+    == "The subscriber answered the final notice."
+  expect Forecast.of([quinn]).costs == 2.88
+}
+
+test "a final notice ends the reminders, and goes even if there are none" {
+  told = [2, 6, 0].map(reminders => {
+    headlines(recovery_of("Theo Kaplan", Policy { notice_days: 3, reminders }))[1..].list()
+  })
+
+  ending: List<Text> = ["6: Final notice sent", "9: Subscription canceled"]
+  expect told[0] == ["2: Reminder 1 sent", "4: Reminder 2 sent"] + ending
+  expect told[1] == told[0] and told[2] == ending
+}
+
+test "if grace is no longer than the notice, it goes with the first decline, even for a hold" {
+  rafael = recovery_of("Rafael Reyes", Policy { notice_days: 3, grace_days: 2 })
+  expect notice_of(rafael) == (1, 3) and rafael.reminders == []
+}
+
+test "a final notice waits for an outage to end" {
+  uma = recovery_of("Uma Banerjee", Policy { notice_days: 3 }, week_down)
+  expect notice_of(recovery_of("Uma Banerjee", Policy { notice_days: 3 })) == (11, 14)
+  expect notice_of(uma) == (18, 21) and uma.renewal.canceled_on == 21
+}
+
+test "a timeline shows the one notice, marks its tile, and says that an outage put its day off" {
+  tab = open_tab("/")
+  tab.type("Final notice", "3")
+  inject(tab, 11, 17)
+  tab.type("Day shown", "19")
+  search(tab, "Lucia Kim")
+  tab.click("Lucia Kim")
+  expect tab.texts(css(".days li:has(.noticed) b")) == ["9"]
+  expect tab.texts(css(".past strong")).count(it => it == "Final notice sent") == 1
+  expect tab.is_visible("It names June 12 as the day of cancellation.")
+  expect tab.texts(css(".past .stage-canceled .when, .past .stage-canceled p")) == [
+    "June 19",
+    "It was still unpaid after 7 days of grace. The final notice named June 12, but an outage put that off.",
+  ]
+}
