@@ -37,7 +37,11 @@ fn retry_days(subscriber: Subscriber, policy: Policy, asked_on: Int, heard_on: I
   payday = subscriber.renews_on + subscriber.days_to_payday
   waits = is_short and policy.waits_for_payday and asked_on < payday
   first = if waits { max(payday, heard_on) } else { heard_on + gap }
-  List.filled_by(policy.retries, i => min(first + i * gap, heard_on + policy.grace_days))
+  deadline = heard_on + policy.grace_days
+  List.filled_by(policy.retries, i => {
+    is_saved = policy.saves_last_retry and i == policy.retries - 1
+    if is_saved { deadline } else { min(first + i * gap, deadline) }
+  })
 }
 
 fn reply_delay(subscriber: Subscriber, policy: Policy) -> Int? {

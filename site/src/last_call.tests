@@ -1,6 +1,6 @@
 // The three settings that aim at the end of grace. The names and figures here are the owner's.
 import test_tabs { css, open_tab }
-import ./billing/policy { Policy }
+import ./billing/policy { Count, Policy }
 import ./model { outages_on }
 import ./simulation/forecast { Forecast }
 import ./simulation/recovery { Recovery, follow }
@@ -24,6 +24,8 @@ fn headlines(followed: Recovery) -> List<Text> {
 fn notice_of(followed: Recovery) -> (Int, Int)? {
   followed.notice.map(it => (it.sent_on, it.named_day))
 }
+
+fn tries(followed: Recovery) -> List<Int> { followed.ledger.charges.map(it => it.day) }
 
 test "a final notice follows the reminders, and can bring a new card on the day that it names" {
   quinn = recovery_of("Quinn Farah", Policy { notice_days: 3 })
@@ -69,4 +71,29 @@ test "a timeline shows the one notice, marks its tile, and says that an outage p
     "June 19",
     "It was still unpaid after 7 days of grace. The final notice named June 12, but an outage put that off.",
   ]
+}
+
+test "the last retry waits for the last day of grace, and none is added" {
+  (two, one, zero) = (rafael_saving(2), rafael_saving(1), rafael_saving(0))
+  expect tries(two) == [1, 2, 8] and two.stage_on(7) == :bank_hold and two.stage_on(8) == :recovered
+  expect tries(one) == [1, 8]
+  expect tries(zero) == [1] and zero.renewal.canceled_on == 8
+}
+
+fn rafael_saving(retries: Count) -> Recovery {
+  recovery_of("Rafael Reyes", Policy { saves_last_retry: true, retries })
+}
+
+test "a timeline and By failure say that a retry is being saved" {
+  tab = open_tab("/")
+  tab.click("Save the last retry")
+  expect tab.texts(css(".failure.stage-bank_hold small"))[0]
+    .ends_with("One more retry is saved for the last day of grace.")
+  search(tab, "Rafael Reyes")
+  tab.click("Rafael Reyes")
+  expect tab.texts(css(".past .stage-bank_hold p")) == [
+    "The bank has a temporary hold on the card. A retry is planned in 1 day.",
+    "The bank has a temporary hold on the card. The last retry is saved for June 8, when grace ends.",
+  ]
+  expect tab.texts(css(".past strong")).last() == "A retry on the last day of grace went through"
 }

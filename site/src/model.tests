@@ -151,18 +151,20 @@ fn Case.grace_days(self, charges: [Sent]) -> List<Int> {
 
 fn Case.first_card_charges(self) -> List<Sent> {
   var charges = @deliver(@who.renews_on, false)
-  for _ in 0..@policy.retries {
-    day = @retry_day(charges) else break
+  for number in 1..=@policy.retries {
+    is_saved = @policy.saves_last_retry and number == @policy.retries
+    day = @retry_day(charges, is_saved) else break
     charges += @deliver(day, false)
   }
 
   charges
 }
 
-fn Case.retry_day(self, charges: [Sent]) -> Int? {
+fn Case.retry_day(self, charges: [Sent], is_saved: Bool) -> Int? {
   latest = charges[charges.size - 1]
   payday = @who.renews_on + @who.days_to_payday
   planned = match latest.outcome {
+    :declined(:short_of_funds | :bank_hold) if is_saved => far_off
     :declined(:short_of_funds) if @policy.waits_for_payday and latest.day < payday => payday
     :declined(:short_of_funds) => @days_up_from(latest.heard_on)[@policy.funds_gap - 1] + 1
     :declined(:bank_hold) => @days_up_from(latest.heard_on)[@policy.hold_gap - 1] + 1

@@ -15,6 +15,7 @@ pub data Policy {
   reminder_gap: Gap = 2,
   grace_days: Grace = 7,
   notice_days: DaysOrOff = 0,
+  saves_last_retry: Bool = false,
 }
 
 pub Policy is Json
@@ -51,7 +52,7 @@ pub fn Policy.get(self, knob: Knob) -> Int {
 
 pub fn Policy.turned(self, knob: Knob, value: Int) -> Policy {
   require knob.least <= value <= knob.most
-  claim result.waits_for_payday == @waits_for_payday
+  claim every switch: Switch { result.is_on(switch) == @is_on(switch) }
   claim every other: Knob {
     result.get(other) == if other == knob { value } else { @get(other) }
   }
@@ -67,6 +68,31 @@ pub fn Policy.turned(self, knob: Knob, value: Int) -> Policy {
   }
 }
 
+// The choices in a policy that are either on or off.
+pub table Switch   | title: Str {
+  waits_for_payday | "Wait for payday if funds are short"
+  saves_last_retry | "Save the last retry"
+}
+
+pub fn Policy.is_on(self, switch: Switch) -> Bool {
+  match switch {
+    :waits_for_payday => @waits_for_payday
+    :saves_last_retry => @saves_last_retry
+  }
+}
+
+pub fn Policy.switched(self, switch: Switch, is_on: Bool) -> Policy {
+  claim every knob: Knob { result.get(knob) == @get(knob) }
+  claim every other: Switch {
+    result.is_on(other) == if other == switch { is_on } else { @is_on(other) }
+  }
+
+  match switch {
+    :waits_for_payday => Policy { ..self, waits_for_payday: is_on }
+    :saves_last_retry => Policy { ..self, saves_last_retry: is_on }
+  }
+}
+
 // Undoes a reset, but keeps each setting that's been changed since.
 pub fn Policy.restored(self, before_reset: Policy) -> Policy {
   usual = Policy {}
@@ -75,6 +101,9 @@ pub fn Policy.restored(self, before_reset: Policy) -> Policy {
     if @get(knob) != usual.get(knob) { merged = merged.turned(knob, @get(knob)) }
   }
 
-  if @waits_for_payday != usual.waits_for_payday { merged.waits_for_payday = @waits_for_payday }
+  for switch in Switch.all {
+    if @is_on(switch) != usual.is_on(switch) { merged = merged.switched(switch, @is_on(switch)) }
+  }
+
   merged
 }

@@ -10,6 +10,7 @@ pub type Wait =
   | payday(Day)
   | gap(days_left: Int)
   | end_of_grace(day: Day, missed_payday: Day?)
+  | saved_retry(day: Day)
   | no_retries_left
 
 // A final notice names the day of cancellation, supposing no outage to come.
@@ -35,6 +36,9 @@ pub fn wait_after(
   if retries_used(renewal) >= policy.retries { return :no_retries_left }
 
   last_day = renewal.grace_ends_on(today)
+  is_last_retry = retries_used(renewal) == policy.retries - 1
+  if policy.saves_last_retry and is_last_retry { return :saved_retry(last_day) }
+
   if decline == :short_of_funds and policy.waits_for_payday and tried_on < payday {
     return if payday <= last_day { :payday(payday) } else { :end_of_grace(last_day, payday) }
   }
@@ -69,6 +73,7 @@ spec fn is_time_to_retry(
   match decline {
     :expired_card | :closed_card => false
     _ if is_last_chance => true
+    _ if policy.saves_last_retry and declines_heard(renewal) == policy.retries => false
     :short_of_funds if policy.waits_for_payday and attempt.day < payday => today >= payday
     :short_of_funds => days_waited >= policy.funds_gap
     :bank_hold => days_waited >= policy.hold_gap
@@ -106,7 +111,7 @@ fn retry_due(wait: Wait, today: Day) -> Occasion? {
   match wait {
     :payday(day) if day <= today => :payday
     :gap(days_left) if days_left <= 0 => :scheduled
-    :end_of_grace(day, _) if day <= today => :last_chance
+    :end_of_grace(day, _) | :saved_retry(day) if day <= today => :last_chance
     else => none
   }
 }

@@ -98,5 +98,6 @@ fn draw_policy(edit rng: Rng) -> Policy {
     reminder_gap: rng.between(1, 7),
     grace_days: rng.between(1, longest_grace),
     notice_days: if rng.chance(0.5) { rng.between(1, 7) } else { 0 },
+    saves_last_retry: rng.chance(0.5),
   }
 }

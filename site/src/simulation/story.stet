@@ -147,6 +147,7 @@ fn explain_wait(wait: Wait, today: Day) -> Text {
     :end_of_grace(day, none) => brought_forward(day)
     :end_of_grace(day, some(payday)) =>
       "Payday, expected on {date(payday)}, would be too late. {brought_forward(day)}"
+    :saved_retry(day) => "The last retry is saved for {date(day)}, when grace ends."
     :no_retries_left => "There are no retries left, so it will take a new card."
   }
 }
@@ -156,7 +157,7 @@ fn brought_forward(day: Day) -> Text {
 }
 
 table explain_card(source: CardSource) -> Str {
-  :reissued_by_bank    => "The bank passed on the card that it reissued."
+  :reissued_by_bank  => "The bank passed on the card that it reissued."
   :answered_reminder => "The subscriber answered a reminder."
-  :answered_notice => "The subscriber answered the final notice."
+  :answered_notice   => "The subscriber answered the final notice."
 }

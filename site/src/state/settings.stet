@@ -2,7 +2,7 @@
 // it.
 import storage
 import ../billing/outages { Outage, Outages }
-import ../billing/policy { Knob, Policy }
+import ../billing/policy { Knob, Policy, Switch }
 import ../simulation/comparison { Comparison }
 import ../simulation/month { Month }
 import ../world/population
@@ -22,8 +22,8 @@ pub fn turn(knob: Knob, setting: Int) {
   @saved_policy.change(it => { it = it.turned(knob, setting) })
 }
 
-pub fn set_waits_for_payday(waits: Bool) {
-  @saved_policy.change(it => { it.waits_for_payday = waits })
+pub fn set_switch(switch: Switch, is_on: Bool) {
+  @saved_policy.change(it => { it = it.switched(switch, is_on) })
 }
 
 // Returns the policy that it replaced.

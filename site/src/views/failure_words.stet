@@ -13,12 +13,8 @@ pub fn failure_name(failure: Stage) -> Text {
 pub fn treatment(failure: Stage, policy: Policy) -> Text {
   asks = policy.reminders > 0 or policy.notice_days > 0
   match failure {
-    :short_of_funds | :bank_hold if policy.retries == 0 => "Not retried, under this policy."
-    :short_of_funds if policy.waits_for_payday and policy.retries == 1 => retried("on payday")
-    :short_of_funds if policy.waits_for_payday =>
-      retried("on payday, then {repeats(policy.retries - 1, policy.funds_gap)}")
-    :short_of_funds => retried(repeats(policy.retries, policy.funds_gap))
-    :bank_hold => retried(repeats(policy.retries, policy.hold_gap))
+    :short_of_funds => retried(policy, policy.funds_gap, policy.waits_for_payday)
+    :bank_hold => retried(policy, policy.hold_gap, false)
     :expired_card if asks => "Never retried. Awaits a reissue, or a new card."
     :expired_card => "Never retried. Awaits a reissue."
     :closed_card if asks => "Never retried. Asks for a new card."
@@ -29,7 +25,21 @@ pub fn treatment(failure: Stage, policy: Policy) -> Text {
   }
 }
 
-fn retried(timing: Str) -> Text { "Retried {timing}. Sooner if grace is ending." }
+fn retried(policy: Policy, gap: Int, waits_for_payday: Bool) -> Text {
+  if policy.retries == 0 { return "Not retried, under this policy." }
+  if not policy.saves_last_retry {
+    return "Retried {timing(policy.retries, gap, waits_for_payday)}. Sooner if grace is ending."
+  }
+
+  if policy.retries == 1 { return "Retried once, on the last day of grace." }
+  "Retried {timing(policy.retries - 1, gap, waits_for_payday)}, or sooner if grace is ending. "
+    + "One more retry is saved for the last day of grace."
+}
+
+fn timing(count: Int, gap: Int, waits_for_payday: Bool) -> Text {
+  if not waits_for_payday { return repeats(count, gap) }
+  if count == 1 { "on payday" } else { "on payday, then {repeats(count - 1, gap)}" }
+}
 
 fn repeats(count: Int, gap: Int) -> Text {
   days = gap.with_noun("day", "days")
@@ -54,3 +64,17 @@ expect treatment(:expired_card, Policy { reminders: 0, notice_days: 1 })
 
 expect treatment(:short_of_funds, Policy { waits_for_payday: false, funds_gap: 3 })
   == "Retried up to 2 times, 3 days apart. Sooner if grace is ending."
+
+test "a retry that's saved isn't counted among those that go at intervals" {
+  saving = Policy { saves_last_retry: true }
+  rest = ", or sooner if grace is ending. One more retry is saved for the last day of grace."
+  expect treatment(:short_of_funds, saving) == "Retried on payday{rest}"
+  expect treatment(:bank_hold, saving) == "Retried once after 1 day{rest}"
+  expect treatment(:short_of_funds, Policy { ..saving, retries: 4 })
+    == "Retried on payday, then up to 2 times, 2 days apart{rest}"
+
+  failure = each(Stage.short_of_funds, Stage.bank_hold)
+  expect treatment(failure, Policy { ..saving, retries: 1 })
+    == "Retried once, on the last day of grace."
+  expect treatment(failure, Policy { ..saving, retries: 0 }) == "Not retried, under this policy."
+}

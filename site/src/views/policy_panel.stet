@@ -1,6 +1,6 @@
 // The policy's controls, under what it's forecast to earn.
 import widgets/toasts
-import ../billing/policy { Knob, Policy }
+import ../billing/policy { Knob, Policy, Switch }
 import ../simulation/forecast { Forecast, charge_fee, late_day_percent, reminder_cost }
 import ../simulation/month { Month }
 import ../state/settings
@@ -25,7 +25,8 @@ pub view PolicyPanel() {
     <Earnings/>
     for knob in Knob.all {
       <Slider knob={knob}/>
-      if knob == :retries { <PaydaySwitch/> }
+      if knob == :retries { <Toggle switch={:waits_for_payday}/> }
+      if knob == :notice_days { <Toggle switch={:saves_last_retry}/> }
     }
     <p class="muted small-print">
       "Green bars mark the settings that would earn more. "
@@ -76,14 +77,14 @@ view Slider(knob: Knob) {
   </div>
 }
 
-view PaydaySwitch() {
+view Toggle(switch: Switch) {
   <label>
     <input
       type="checkbox"
       role="switch"
-      checked={settings.chosen_policy.waits_for_payday}
-      on.change={settings.set_waits_for_payday(checked)}
+      checked={settings.chosen_policy.is_on(switch)}
+      on.change={settings.set_switch(switch, checked)}
     />
-    "Wait for payday if funds are short"
+    {switch.title}
   </label>
 }

@@ -61,7 +61,13 @@ const reissue_days = 2
 pub type CardSource = reissued_by_bank | answered_reminder | answered_notice
 
 // Says whether a new card turns up today, for someone whose renewal failed on `failed_on`.
-pub fn Luck.new_card(self, failed_on: Day, reminders: [Day], notice: Day?, today: Day) -> CardSource? {
+pub fn Luck.new_card(
+  self,
+  failed_on: Day,
+  reminders: [Day],
+  notice: Day?,
+  today: Day,
+) -> CardSource? {
   if @trouble == :expired_card(true) and today == failed_on + reissue_days {
     return :reissued_by_bank
   }
