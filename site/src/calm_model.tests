@@ -22,7 +22,7 @@ fn ending_of(subscriber: Subscriber, policy: Policy) -> Ending {
     return Ending { ends_on: heard_on, is_paid: true, days_late: asked_on - due }
   }
 
-  deadline = heard_on + policy.grace_days
+  deadline = heard_on + grace_of(subscriber, policy)
   var chances = retry_days(subscriber, policy, asked_on, heard_on).filter(day => day >= good_from)
   if luck.trouble == :expired_card(true) { chances.push(heard_on + 2) }
   if reply_delay(subscriber, policy) is some(days) { chances.push(heard_on + days) }
@@ -31,13 +31,19 @@ fn ending_of(subscriber: Subscriber, policy: Policy) -> Ending {
   Ending { ends_on, is_paid: paid_on <= deadline, days_late: ends_on - due }
 }
 
+fn grace_of(subscriber: Subscriber, policy: Policy) -> Int {
+  excess = subscriber.days_to_payday - policy.grace_days
+  is_stretched = subscriber.luck.trouble is :short_of_funds(_) and excess <= policy.stretch_days
+  policy.grace_days + if is_stretched { max(excess, 0) } else { 0 }
+}
+
 fn retry_days(subscriber: Subscriber, policy: Policy, asked_on: Int, heard_on: Int) -> List<Int> {
   is_short = subscriber.luck.trouble is :short_of_funds(_)
   gap = if is_short { policy.funds_gap } else { policy.hold_gap }
   payday = subscriber.renews_on + subscriber.days_to_payday
   waits = is_short and policy.waits_for_payday and asked_on < payday
   first = if waits { max(payday, heard_on) } else { heard_on + gap }
-  deadline = heard_on + policy.grace_days
+  deadline = heard_on + grace_of(subscriber, policy)
   List.filled_by(policy.retries, i => {
     is_saved = policy.saves_last_retry and i == policy.retries - 1
     if is_saved { deadline } else { min(first + i * gap, deadline) }
@@ -51,7 +57,7 @@ fn reply_delay(subscriber: Subscriber, policy: Policy) -> Int? {
   var seen = List.filled_by(policy.reminders, i => first + i * policy.reminder_gap)
   if policy.reminder_gap < habit.patience { seen.truncate(1) }
   if policy.notice_days > 0 {
-    notice = max(policy.grace_days - policy.notice_days, 0)
+    notice = max(grace_of(subscriber, policy) - policy.notice_days, 0)
     seen = seen.filter(it => it < notice) + [notice]
   }
 
@@ -78,6 +84,16 @@ test "with no outage, the ending is as calculated for the page's subscribers" {
     retries: each(1, 4),
     waits_for_payday: each(true, false),
     grace_days: each(1, 14),
+  }
+
+  for subscriber in population.generate(population.usual_seed) { expect_same(subscriber, policy) }
+}
+
+test "with no outage, the ending is as calculated under a last call" {
+  policy = Policy {
+    notice_days: each(0, 3),
+    saves_last_retry: each(true, false),
+    stretch_days: each(0, 4),
   }
 
   for subscriber in population.generate(population.usual_seed) { expect_same(subscriber, policy) }

@@ -1,16 +1,23 @@
 // The three settings that aim at the end of grace. The names and figures here are the owner's.
-import test_tabs { css, open_tab }
+import test_tabs { BrowserTab, css, open_tab }
 import ./billing/policy { Count, Policy }
 import ./model { outages_on }
 import ./simulation/forecast { Forecast }
 import ./simulation/recovery { Recovery, follow }
 import ./simulation/story
-import ./views/driver { inject, search }
+import ./views/driver { date_shown, expect_board_on, inject, search }
 import ./world/population
 
 with test_tabs
 
 const week_down = [11, 12, 13, 14, 15, 16, 17]
+const all_three = Policy { notice_days: 3, saves_last_retry: true, stretch_days: 7 }
+
+fn turn_all_three_on(tab: BrowserTab) {
+  tab.type("Final notice", "3")
+  tab.click("Save the last retry")
+  tab.type("Stretch to payday", "7")
+}
 
 fn recovery_of(name: Str, chosen: Policy, down: [Int] = []) -> Recovery {
   found = population.generate(population.usual_seed).first_where(it => it.name == name)
@@ -96,4 +103,58 @@ test "a timeline and By failure say that a retry is being saved" {
     "The bank has a temporary hold on the card. The last retry is saved for June 8, when grace ends.",
   ]
   expect tab.texts(css(".past strong")).last() == "A retry on the last day of grace went through"
+}
+
+test "grace stretches all the way to payday, or not at all" {
+  too_far = recovery_of("Mei Kowalski", Policy { stretch_days: 2 })
+  expect too_far.renewal.grace_days == 7 and too_far.renewal.canceled_on == 11
+  mei = recovery_of("Mei Kowalski", Policy { stretch_days: 3 })
+  expect mei.renewal.grace_days == 10 and tries(mei) == [4, 14] and mei.stage_on(14) == :recovered
+  expect Forecast.of([mei]).costs == 6.80
+}
+
+test "the notice and the last retry go by a stretched grace, which an outage puts off" {
+  camille = recovery_of("Camille Banerjee", all_three, week_down)
+  expect camille.renewal.grace_days == 12 and tries(camille) == [18, 24, 30]
+  expect notice_of(camille) == (27, 30) and camille.stage_on(30) == :recovered
+}
+
+test "a timeline says when grace was stretched, and Grace left goes by it from that day" {
+  tab = open_tab("/")
+  turn_all_three_on(tab)
+  inject(tab, 11, 17)
+  tab.type("Day shown", "17")
+  search(tab, "Camille Banerjee")
+  tab.click("Camille Banerjee")
+  expect tab.texts(css(".standing dd")) == ["Held by outage", "0", "7 of 7"]
+  tab.click("Close")
+  tab.type("Day shown", "19")
+  expect tab.texts(css("tbody td")).last() == "11 days"
+  tab.click("Camille Banerjee")
+  expect tab.texts(css(".standing dd")) == ["Short of funds", "1", "11 of 12"]
+  expect tab.texts(css(".past strong"))[1..]
+    == ["The renewal was declined", "Grace stretched to 12 days", "Reminder 1 sent"]
+  expect tab.is_visible(
+    "Payday, expected on June 24, is 12 days after the due day. The usual grace is 7 days."
+  )
+}
+
+test "with all three on, the calendar runs a week longer and fewer are canceled" {
+  tab = open_tab("/")
+  turn_all_three_on(tab)
+  tab.type("Day shown", "47")
+  expect date_shown(tab) == "July 17" and tab.is_disabled("Next day")
+  expect tab.texts(css(".figures .count")) == ["2,503", "0", "572", "131"]
+  expect tab.is_visible("$84,598") and tab.is_visible("131 canceled, $3,514 in costs")
+  expect_board_on(tab, 47, all_three)
+}
+
+test "with all three on, an outage harms nobody" {
+  tab = open_tab("/")
+  turn_all_three_on(tab)
+  inject(tab, 11, 17)
+  tab.type("Day shown", "47")
+  expect tab.texts(css(".figures .count")).last() == "118"
+  expect tab.texts(css(".harms dl div:first-child dd")) == ["0", "0", "0", "0", "0"]
+  expect tab.is_visible("$83,151") and tab.is_visible("118 canceled, $5,202 in costs")
 }

@@ -19,6 +19,7 @@ pub data Fate {
   charges: List<Sent>,
   reminders: List<Int>,
   notice: Warning?,
+  grace_allowed: Int,
   grace: List<Int>,
   new_card_on: Int?,
 }
@@ -86,13 +87,21 @@ pub fn worth(group: [Fate]) -> Text {
   "${group.sum(it => it.subscriber.plan.price.units / 100).with_commas()}"
 }
 
-type Case { who: Subscriber, policy: Policy, down: [Int] }
+// `allowed` is how many days of grace they get if they're declined.
+type Case { who: Subscriber, policy: Policy, down: [Int], allowed: Int }
+
+fn grace_for(who: Subscriber, policy: Policy) -> Int {
+  is_in_reach = policy.grace_days < who.days_to_payday <= policy.grace_days + policy.stretch_days
+  is_short = who.luck.trouble is :short_of_funds(_)
+  if is_short and is_in_reach { who.days_to_payday } else { policy.grace_days }
+}
 
 pub fn fate_of(subscriber: Subscriber, policy: Policy, down: [Int]) -> Fate {
-  case = Case { who: subscriber, policy, down }
+  allowed = grace_for(subscriber, policy)
+  case = Case { who: subscriber, policy, down, allowed }
   var charges = case.first_card_charges()
   grace = case.grace_days(charges)
-  var ends_on = paid_on(charges) else grace[policy.grace_days - 1]
+  var ends_on = paid_on(charges) else grace[allowed - 1]
   var notice = case.final_notice(charges)
   quiet_from = notice?.day else ends_on + 1
   var reminders = case.reminder_days(charges).filter(day => day < quiet_from)
@@ -116,13 +125,14 @@ pub fn fate_of(subscriber: Subscriber, policy: Policy, down: [Int]) -> Fate {
     charges,
     reminders,
     notice,
+    grace_allowed: allowed,
     grace: grace.filter(day => day < (new_card_on else far_off)),
     new_card_on,
   }
 }
 
 // No renewal takes this many days.
-const far_off = 60
+const far_off = 70
 
 fn paid_on(charges: [Sent]) -> Int? { charges.first_where(it => it.outcome == :approved)?.heard_on }
 
@@ -145,7 +155,7 @@ fn Case.days_owing(self, charges: [Sent]) -> List<Int> {
 
 fn Case.grace_days(self, charges: [Sent]) -> List<Int> {
   var days = @days_owing(charges).filter(day => day != declined_on(charges))
-  days.truncate(@policy.grace_days)
+  days.truncate(@allowed)
   days
 }
 
@@ -173,8 +183,8 @@ fn Case.retry_day(self, charges: [Sent], is_saved: Bool) -> Int? {
 
   // The last chance comes on the morning after the last day of grace but one, outage or not.
   days = [try declined_on(charges)] + @grace_days(charges)
-  if latest.day == days[@policy.grace_days] { return none }
-  max(latest.heard_on, min(planned, days[@policy.grace_days - 1] + 1))
+  if latest.day == days[@allowed] { return none }
+  max(latest.heard_on, min(planned, days[@allowed - 1] + 1))
 }
 
 // Sends a charge as soon as no outage holds it, and again each time that it's found to be lost.
@@ -222,9 +232,9 @@ fn Case.reminder_days(self, charges: [Sent]) -> List<Int> {
 // It goes on the day that has just so many days of grace after it, unless they've paid by then.
 fn Case.final_notice(self, charges: [Sent]) -> Warning? {
   if @policy.notice_days == 0 { return none }
-  days_after = min(@policy.notice_days, @policy.grace_days)
+  days_after = min(@policy.notice_days, @allowed)
   days = [try declined_on(charges)] + @grace_days(charges)
-  day = try days.get(@policy.grace_days - days_after)
+  day = try days.get(@allowed - days_after)
   if paid_on(charges) == day { none } else { Warning { day, names: day + days_after } }
 }
 

@@ -1,4 +1,4 @@
-// What the billing team can adjust. Every number of days here counts only days with no outage.
+// What the billing team can adjust. Its gaps, grace and notice count only days with no outage.
 import json { Json }
 
 pub type Count = Int where 0 <= it <= 6
@@ -16,9 +16,17 @@ pub data Policy {
   grace_days: Grace = 7,
   notice_days: DaysOrOff = 0,
   saves_last_retry: Bool = false,
+  stretch_days: DaysOrOff = 0,
 }
 
 pub Policy is Json
+
+// The days that are added to someone's grace if they're short of funds. It's stretched all the way
+// to their payday, or not at all.
+pub fn Policy.stretch_for(self, days_to_payday: Int) -> DaysOrOff {
+  shortfall = days_to_payday - @grace_days
+  if 0 < shortfall <= @stretch_days { shortfall } else { 0 }
+}
 
 // The numbers in a policy, each of which gets a slider.
 pub table Knob | title: Str          | least: Int | most: Int | is_days: Bool {
@@ -29,6 +37,7 @@ pub table Knob | title: Str          | least: Int | most: Int | is_days: Bool {
   reminders    | "Reminders"         | 0          | 6         | false
   reminder_gap | "Remind every"      | 1          | 7         | true
   notice_days  | "Final notice"      | 0          | 7         | true
+  stretch_days | "Stretch to payday" | 0          | 7         | true
 }
 
 pub fn Knob.is_off(self, value: Int) -> Bool { @is_days and value == 0 }
@@ -47,6 +56,7 @@ pub fn Policy.get(self, knob: Knob) -> Int {
     :reminders => @reminders
     :reminder_gap => @reminder_gap
     :notice_days => @notice_days
+    :stretch_days => @stretch_days
   }
 }
 
@@ -65,6 +75,7 @@ pub fn Policy.turned(self, knob: Knob, value: Int) -> Policy {
     :reminders => Policy { ..self, reminders: value }
     :reminder_gap => Policy { ..self, reminder_gap: value }
     :notice_days => Policy { ..self, notice_days: value }
+    :stretch_days => Policy { ..self, stretch_days: value }
   }
 }
 

@@ -2,7 +2,7 @@
 // retry policy can break them.
 import ./calendar { Day }
 import ./outages { Outages }
-import ./policy { Grace }
+import ./policy { DaysOrOff, Grace }
 
 pub table Decline | is_permanent: Bool {
   short_of_funds  | false
@@ -28,8 +28,10 @@ pub data Attempt { day: Day, card: Card, answer: Answer? = none }
 
 pub type Standing = due | unknown | past_due(Decline) | paid | canceled
 
+// `stretch` is added to `grace_days` if the first decline is for short funds.
 pub type Renewal {
-  pub readonly grace_days: Grace,
+  pub readonly grace_days: Int,
+  pub readonly stretch: DaysOrOff,
   pub readonly outages: Outages,
   pub readonly card: Card = 0,
   pub readonly attempts: List<Attempt> = [],
@@ -84,8 +86,8 @@ spec fn may_follow(earlier: Attempt, card: Card) -> Bool {
   }
 }
 
-pub fn Renewal.new(grace_days: Grace, outages: Outages) -> Renewal {
-  Renewal { grace_days, outages }
+pub fn Renewal.new(grace_days: Grace, outages: Outages, stretch: DaysOrOff = 0) -> Renewal {
+  Renewal { grace_days, stretch, outages }
 }
 
 // A renewal is `due` when its card has yet to be heard from: at the start, after a charge that
@@ -140,7 +142,10 @@ pub fn Renewal.record_answer(edit self, today: Day, outcome: Outcome) {
   proved require @standing() is :unknown
 
   @attempts[@attempts.size - 1].answer = Answer { day: today, outcome }
-  if outcome is :declined(_) and @first_declined_on is none { @first_declined_on = today }
+  if outcome is :declined(reason) and @first_declined_on is none {
+    @first_declined_on = today
+    if reason == :short_of_funds { @grace_days += @stretch }
+  }
 }
 
 pub fn Renewal.replace_card(edit self) { @card += 1 }

@@ -49,7 +49,7 @@ pub fn wait_after(
 }
 
 // A charge that never reached the bank isn't the subscriber's fault, so it doesn't use up a retry.
-fn retries_used(renewal: Renewal) -> Int {
+pub fn retries_used(renewal: Renewal) -> Int {
   renewal.attempts.count(it => it.answer?.outcome is some(:declined(_))) - 1
 }
 

@@ -45,6 +45,11 @@ test "the careless biller sends the policy's reminders too" {
   expect careless.follow(ada, Policy { reminders: 1 }, Outages {}).canceled_on == 17
 }
 
+test "the careless biller ignores the last call" (who: Subscriber, chosen: Policy, down: Outages) {
+  plain = Policy { ..chosen, notice_days: 0, saves_last_retry: false, stretch_days: 0 }
+  expect careless.follow(who, chosen, down) == careless.follow(who, plain, down)
+}
+
 test "a harm is found across other charges, and an answer that came late excuses nothing" {
   first = Charge { day: 10, card: 0, outcome: :approved, told_on: 13 }
   second = Charge { day: 12, card: 0, outcome: :declined(:expired_card), told_on: 12 }

@@ -26,6 +26,18 @@ test "the console harms none of the page's subscribers, however awkward the outa
   expect Comparison(Month(subscribers, extreme, outages)).console == []
 }
 
+test "the console harms none of them under any mix of the last call's settings" {
+  mix = Policy {
+    notice_days: each(0, 3),
+    saves_last_retry: each(true, false),
+    stretch_days: each(0, 7),
+  }
+
+  outages = each(Outages.between(11, 17), Outages { bits: 0x5555_5554 })
+  subscribers = population.generate(population.usual_seed)
+  expect Comparison(Month(subscribers, mix, outages)).console == []
+}
+
 test "the console's audit would notice someone who was lost in an outage" {
   month = sample_month(Outages.between(2, 2))
 

@@ -17,6 +17,7 @@ pub type Event =
   | charged(Occasion, Outcome?)
   | looked_up(Outcome?)
   | began_waiting(Wait)
+  | grace_stretched
   | reminded(number: Size)
   | gave_notice(named_day: Day)
   | card_replaced(CardSource)
@@ -140,8 +141,9 @@ spec fn Recovery.is_done_for_today(self) -> Bool {
 const last_timeout = days_in_month + 1
 const last_lookup = last_timeout + max_lookup_days
 
-// The slowest renewal is held until July 1, times out, is declined, and then uses all of its grace.
-pub fn last_day(policy: Policy) -> Day { last_lookup + policy.grace_days }
+// The slowest renewal is held until July 1, times out, is declined, and then uses all of the
+// longest grace.
+pub fn last_day(policy: Policy) -> Day { last_lookup + policy.grace_days + policy.stretch_days }
 
 pub fn follow(subscriber: Subscriber, policy: Policy, outages: Outages) -> Recovery {
   // Every renewal ends up paid or canceled, by the last day that the page can show.
@@ -151,7 +153,9 @@ pub fn follow(subscriber: Subscriber, policy: Policy, outages: Outages) -> Recov
   claim result.subscriber == subscriber and result.policy == policy
   claim result.renewal.grace_days == policy.grace_days and result.renewal.outages == outages
 
-  var recovery = Recovery { subscriber, policy, renewal: Renewal(policy.grace_days, outages) }
+  stretch = policy.stretch_for(subscriber.days_to_payday)
+  renewal = Renewal(policy.grace_days, outages, stretch: stretch)
+  var recovery = Recovery { subscriber, policy, renewal }
   for today in subscriber.renews_on..=last_day(policy) {
     recovery.run_day(today)
     if recovery.renewal.is_settled() { break }
@@ -181,6 +185,11 @@ pub fn Recovery.days_late(self) -> Int {
 }
 
 pub fn Recovery.attempts_by(self, day: Day) -> Int { @renewal.attempts.count(it => it.day <= day) }
+
+// This is their whole grace as it's known on that day, since it's only stretched by a decline.
+pub fn Recovery.grace_days_on(self, day: Day) -> Int {
+  if @grace_left_on(day) is none { @policy.grace_days } else { @renewal.grace_days }
+}
 
 // Returns none until there's been a decline, since that's what starts the grace period.
 pub fn Recovery.grace_left_on(self, day: Day) -> Int? {
@@ -220,6 +229,7 @@ fn Recovery.check_unknown_outcome(edit self, today: Day) {
   if reply is some(outcome) { @renewal.record_answer(today, outcome) }
   note(edit @journal, today, :looked_up(reply))
   @note_wait(today)
+  @note_stretch(today)
 }
 
 fn Recovery.charge_if_due(edit self, today: Day) {
@@ -241,6 +251,7 @@ fn Recovery.charge_if_due(edit self, today: Day) {
   if reply is some(outcome) { @renewal.record_answer(today, outcome) }
   note(edit @journal, today, :charged(occasion, reply))
   @note_wait(today)
+  @note_stretch(today)
 }
 
 fn Recovery.give_notice_if_due(edit self, today: Day) {
@@ -278,6 +289,12 @@ fn Recovery.note_wait(edit self, today: Day) {
   if @renewal.is_last_day_of_grace(today) { return }
   wait = schedule.wait_after(decline, @renewal, @policy, @subscriber.payday(), today)
   note(edit @journal, today, :began_waiting(wait))
+}
+
+// Only the first decline stretches grace.
+fn Recovery.note_stretch(edit self, today: Day) {
+  if @renewal.grace_days == @policy.grace_days or @renewal.standing() is not :past_due(_) { return }
+  if schedule.retries_used(@renewal) == 0 { note(edit @journal, today, :grace_stretched) }
 }
 
 fn note(edit journal: List<Entry>, day: Day, event: Event) { journal.push(Entry { day, event }) }

@@ -55,6 +55,14 @@ test "the slowest renewal is settled on the last day" {
   expect follow_ada(luck, Outages.between(1, 30)).renewal.canceled_on == last_day(Policy {})
 }
 
+test "the slowest renewal with the longest stretch is settled on the last day, July 31" {
+  luck = Luck { trouble: :short_of_funds(40), first_charge_times_out: true, lookup_days: 2 }
+  ada = Subscriber { id: 0, name: "Ada", renews_on: 30, days_to_payday: 28, luck }
+  longest = Policy { grace_days: 21, stretch_days: 7 }
+  expect follow(ada, longest, Outages.between(1, 30)).renewal.canceled_on == 61
+  expect last_day(longest) == 61
+}
+
 test "every renewal is settled, and an outage cancels nobody" (
   subscriber: Subscriber,
   policy: Policy,
@@ -106,6 +114,7 @@ test "each charge, reminder and day of grace is the model's, for the page's subs
   chosen = each(
     Policy {},
     Policy { retries: 5, hold_gap: 2, reminders: 5, reminder_gap: 3, grace_days: 14 },
+    Policy { notice_days: 3, saves_last_retry: true, stretch_days: 7 },
   )
   down = [4, 6, 11, 12, 13, 14, 20, 21, 30]
   for fate in fates(chosen, down) {

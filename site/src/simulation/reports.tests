@@ -35,8 +35,10 @@ test "a subscriber's row is the model's on each day, in hard cases" (seed: u16) 
       expect row.stage == fate.stage_on(day) and row.failure == fate.failure_by(day)
       expect row.attempts == fate.charges.count(it => it.day <= day)
       is_declined = fate.charges.any(it => it.outcome is :declined(_) and it.heard_on <= day)
-      days_left = case.policy.grace_days - fate.grace.count(it => it <= day)
+      days_left = fate.grace_allowed - fate.grace.count(it => it <= day)
       expect row.grace_left == if is_declined and fate.is_open_on(day) { days_left } else { none }
+      expect month.recoveries[0].grace_days_on(day)
+        == if is_declined { fate.grace_allowed } else { case.policy.grace_days }
     }
   }
 }

@@ -99,5 +99,6 @@ fn draw_policy(edit rng: Rng) -> Policy {
     grace_days: rng.between(1, longest_grace),
     notice_days: if rng.chance(0.5) { rng.between(1, 7) } else { 0 },
     saves_last_retry: rng.chance(0.5),
+    stretch_days: if rng.chance(0.5) { rng.between(1, 7) } else { 0 },
   }
 }

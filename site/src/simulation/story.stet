@@ -34,6 +34,7 @@ fn line_for(entry: Entry, recovery: Recovery) -> Line? {
       detail: explain_outcome(outcome, recovery),
     }
     :looked_up(outcome) => lookup_line(day, outcome, recovery)
+    :grace_stretched => stretch_line(day, recovery)
     :reminded(number) => Line { day, tone: :upcoming, title: "Reminder {number} sent" }
     :gave_notice(named_day) => Line {
       day,
@@ -67,6 +68,17 @@ fn lookup_line(day: Day, outcome: Outcome?, recovery: Recovery) -> Line {
 fn explain_payment(recovery: Recovery) -> Text {
   day = recovery.renewal.paid_on() else panic("a charge that went through is the payment")
   "The money was taken on {date(day)}, so the charge isn't sent again."
+}
+
+fn stretch_line(day: Day, recovery: Recovery) -> Line {
+  (days, payday) = (recovery.renewal.grace_days, date(recovery.subscriber.payday()))
+  usual = recovery.policy.grace_days.with_noun("day", "days")
+  Line {
+    day,
+    tone: :short_of_funds,
+    title: "Grace stretched to {days} days",
+    detail: "Payday, expected on {payday}, is {days} days after the due day. The usual grace is {usual}.",
+  }
 }
 
 // A run of paused days gets one line, on the first of them.

@@ -77,7 +77,7 @@ test "any story runs from the renewal to its ending" (
 
 // Lists the day of each line that a story should have, and how its title should end. A day's lines
 // come in the order in which they're added here.
-fn expected_lines(fate: Fate) -> List<(Int, Text)> {
+fn expected_lines(fate: Fate, usual_grace: Int) -> List<(Int, Text)> {
   var lines = List<(Int, Text)>()
   if fate.new_card_on is some(day) { lines.push((day, "New card on file")) }
   for i, sent in fate.charges {
@@ -103,6 +103,11 @@ fn expected_lines(fate: Fate) -> List<(Int, Text)> {
       lines.push((sent.day, "{name} timed out"))
       lines.push((sent.heard_on, "Checked the charge: it {news}"))
     }
+
+    is_first_decline = fate.charges.find_where(it => it.outcome is :declined(_)) == i
+    if is_first_decline and fate.grace_allowed > usual_grace {
+      lines.push((sent.heard_on, "Grace stretched to {fate.grace_allowed} days"))
+    }
   }
 
   for i, day in fate.reminders { lines.push((day, "Reminder {i + 1} sent")) }
@@ -114,7 +119,7 @@ fn expected_lines(fate: Fate) -> List<(Int, Text)> {
 test "a story tells the model's events in order, and no others" (seed: u16) {
   for case in hard_cases(seed) {
     told = tell(case.follow()).filter(it => it.tone != :held and not it.title.ends_with("unknown"))
-    expected = expected_lines(fate_of(case.who, case.policy, case.down))
+    expected = expected_lines(fate_of(case.who, case.policy, case.down), case.policy.grace_days)
     expect told.map(it => it.day) == expected.map(it => it.0)
     for i, line in told { expect line.title.ends_with(expected[i].1) }
   }
@@ -162,7 +167,8 @@ test "a decline names the day of the next retry, unless a surprise comes first" 
 
 test "what a story says about grace is true of the model's days of grace" (seed: u16) {
   for case in hard_cases(seed) {
-    (fate, allowed) = (fate_of(case.who, case.policy, case.down), case.policy.grace_days)
+    fate = fate_of(case.who, case.policy, case.down)
+    allowed = fate.grace_allowed
     for line in tell(case.follow()) {
       left = allowed - fate.grace.count(day => day < line.day)
       if line.title.contains("last day of grace") {

@@ -11,7 +11,7 @@ pub var is_playing = false
 
 pub live last_day = recovery.last_day(settings.june.policy)
 
-// A shorter grace period can end the run before the day that was chosen.
+// A shorter grace period or stretch can end the run before the day that was chosen.
 pub live today = min(@chosen_day, @last_day)
 
 pub fn go_to(day: Day) {

@@ -13,7 +13,8 @@ pub fn failure_name(failure: Stage) -> Text {
 pub fn treatment(failure: Stage, policy: Policy) -> Text {
   asks = policy.reminders > 0 or policy.notice_days > 0
   match failure {
-    :short_of_funds => retried(policy, policy.funds_gap, policy.waits_for_payday)
+    :short_of_funds =>
+      retried(policy, policy.funds_gap, policy.waits_for_payday) + stretched(policy)
     :bank_hold => retried(policy, policy.hold_gap, false)
     :expired_card if asks => "Never retried. Awaits a reissue, or a new card."
     :expired_card => "Never retried. Awaits a reissue."
@@ -34,6 +35,11 @@ fn retried(policy: Policy, gap: Int, waits_for_payday: Bool) -> Text {
   if policy.retries == 1 { return "Retried once, on the last day of grace." }
   "Retried {timing(policy.retries - 1, gap, waits_for_payday)}, or sooner if grace is ending. "
     + "One more retry is saved for the last day of grace."
+}
+
+fn stretched(policy: Policy) -> Text {
+  if policy.stretch_days == 0 { return "" }
+  " Grace stretches by up to {policy.stretch_days.with_noun("day", "days")}, if that reaches payday."
 }
 
 fn timing(count: Int, gap: Int, waits_for_payday: Bool) -> Text {
@@ -64,6 +70,11 @@ expect treatment(:expired_card, Policy { reminders: 0, notice_days: 1 })
 
 expect treatment(:short_of_funds, Policy { waits_for_payday: false, funds_gap: 3 })
   == "Retried up to 2 times, 3 days apart. Sooner if grace is ending."
+
+expect treatment(:short_of_funds, Policy { retries: 0, stretch_days: 1 })
+  == "Not retried, under this policy. Grace stretches by up to 1 day, if that reaches payday."
+
+expect treatment(:bank_hold, Policy { stretch_days: 3 }) == treatment(:bank_hold, Policy {})
 
 test "a retry that's saved isn't counted among those that go at intervals" {
   saving = Policy { saves_last_retry: true }

@@ -19,7 +19,8 @@ test "each control changes its own part of the policy, and Reset puts them all b
   tab.type("Reminders", "5")
   tab.type("Remind every", "3")
   tab.click("Wait for payday if funds are short")
-  expect tab.texts(css(".knob b")) == ["12 days", "1", "6 days", "4 days", "5", "3 days", "Off"]
+  expect tab.texts(css(".knob b"))
+    == ["12 days", "1", "6 days", "4 days", "5", "3 days", "Off", "Off"]
   timing = Policy { retries: 1, funds_gap: 6, hold_gap: 4, waits_for_payday: false }
   expect_board_on(tab, 18, Policy { ..timing, grace_days: 12, reminders: 5, reminder_gap: 3 })
   tab.click("Reset policy")

@@ -45,7 +45,7 @@ view Heading(recovery: Recovery) {
 
 view Standing(recovery: Recovery, today: Day) {
   stage = recovery.stage_on(today)
-  grace = recovery.renewal.grace_days
+  grace = recovery.grace_days_on(today)
 
   <dl class="standing">
     <div><dt>"On {date(today)}"</dt><dd><StageLabel stage={stage}/></dd></div>
