@@ -1,5 +1,5 @@
 // The three settings that aim at the end of grace. The names and figures here are the owner's.
-import test_tabs { BrowserTab, css, open_tab }
+import test_tabs { BrowserTab, css, open_blank_tab, open_tab }
 import ./billing/policy { Count, Policy }
 import ./model { outages_on }
 import ./simulation/forecast { Forecast }
@@ -33,6 +33,11 @@ fn notice_of(followed: Recovery) -> (Int, Int)? {
 }
 
 fn tries(followed: Recovery) -> List<Int> { followed.ledger.charges.map(it => it.day) }
+
+fn last_call_shown(tab: BrowserTab) -> List<Text> {
+  saving = if tab.is_checked("Save the last retry") { "On" } else { "Off" }
+  tab.texts(css(".last-call b")) + [saving]
+}
 
 test "a final notice follows the reminders, and can bring a new card on the day that it names" {
   quinn = recovery_of("Quinn Farah", Policy { notice_days: 3 })
@@ -157,4 +162,33 @@ test "with all three on, an outage harms nobody" {
   expect tab.texts(css(".figures .count")).last() == "118"
   expect tab.texts(css(".harms dl div:first-child dd")) == ["0", "0", "0", "0", "0"]
   expect tab.is_visible("$83,151") and tab.is_visible("118 canceled, $5,202 in costs")
+}
+
+test "a policy saved earlier opens with all three off, and they're remembered, reset and undone" {
+  tab = open_blank_tab()
+  tab.store(
+    :local,
+    "policy",
+    `{"retries":2,"waits_for_payday":true,"funds_gap":2,"hold_gap":1,"reminders":2,"reminder_gap":2,"grace_days":14}`,
+  )
+
+  tab.visit("/")
+  expect tab.is_visible("Last call") and tab.value("Grace period") == "14"
+  expect last_call_shown(tab) == ["Off", "Off", "Off"]
+  turn_all_three_on(tab)
+  tab.reload()
+  expect last_call_shown(tab) == ["3 days", "7 days", "On"]
+  tab.click("Reset policy")
+  expect last_call_shown(tab) == ["Off", "Off", "Off"]
+  tab.click("Undo")
+  expect last_call_shown(tab) == ["3 days", "7 days", "On"] and tab.value("Grace period") == "14"
+}
+
+test "Undo leaves the last retry saved if that's been turned on since" {
+  tab = open_tab("/")
+  tab.type("Final notice", "3")
+  tab.click("Reset policy")
+  tab.click("Save the last retry")
+  tab.click("Undo")
+  expect last_call_shown(tab) == ["3 days", "Off", "On"]
 }

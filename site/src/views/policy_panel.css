@@ -37,4 +37,6 @@ label { font-size: 0.86rem }
   margin: 0;
 }
 
+.last-call { display: grid; gap: inherit; padding-top: 0.7rem; border-top: 1px solid var(--border) }
+
 .small-print { font-size: 0.75rem }

@@ -23,11 +23,16 @@ pub view PolicyPanel() {
       </button>
     </header>
     <Earnings/>
-    for knob in Knob.all {
+    for knob in Knob.all.filter(it => not it.is_last_call()) {
       <Slider knob={knob}/>
       if knob == :retries { <Toggle switch={:waits_for_payday}/> }
-      if knob == :notice_days { <Toggle switch={:saves_last_retry}/> }
     }
+    <div class="last-call" role="group" aria-labelledby="last-call">
+      <h3 id="last-call">"Last call"</h3>
+      <Slider knob={:notice_days}/>
+      <Toggle switch={:saves_last_retry}/>
+      <Slider knob={:stretch_days}/>
+    </div>
     <p class="muted small-print">
       "Green bars mark the settings that would earn more. "
       "Each charge costs ${charge_fee}, each reminder or notice ${reminder_cost}, and each day "
