@@ -1,5 +1,5 @@
 // The three settings that aim at the end of grace. The names and figures here are the owner's.
-import test_tabs { BrowserTab, css, open_blank_tab, open_tab }
+import test_tabs { BrowserTab, css, open_blank_tab, open_tab, wait }
 import ./billing/policy { Count, Policy }
 import ./model { outages_on }
 import ./simulation/forecast { Forecast }
@@ -191,4 +191,15 @@ test "Undo leaves the last retry saved if that's been turned on since" {
   tab.click("Save the last retry")
   tab.click("Undo")
   expect last_call_shown(tab) == ["3 days", "Off", "On"]
+}
+
+test "a fresh page has the same figures as before, and says what each of the three would gain" {
+  tab = open_tab("/")
+  wait(1s)
+  expect tab.is_visible("$79,842") and tab.is_visible("313 canceled, $3,237 in costs")
+  expect tab.texts(css(".last-call .suggestion")) == ["Try 4: +$2,065", "Try 7: +$1,649"]
+  expect tab.count(css(".knob-notice_days .up")) > 0
+    and tab.count(css(".knob-stretch_days .up")) > 0
+  expect tab.texts(css(".toggle-saves_last_retry small")) == ["+$1,757"]
+  expect tab.count(css(".toggle-waits_for_payday small")) == 0
 }

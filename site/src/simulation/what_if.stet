@@ -1,6 +1,7 @@
-// Reruns the month with one knob turned, to find what each of its settings would gain or lose.
+// Reruns the month with one knob turned or one switch flipped, to find what that would gain or
+// lose.
 import ../billing/outages { Outages }
-import ../billing/policy { Knob, Policy }
+import ../billing/policy { Knob, Policy, Switch }
 import ../world/subscriber { Subscriber, Usd }
 import ./forecast { Forecast }
 import ./month { Month }
@@ -22,10 +23,17 @@ pub fn Experiment.new(month: Month) -> Experiment {
 pub data Trial { key setting: Int, gain: Usd }
 
 pub fn Experiment.run(self, knob: Knob, setting: Int) -> Trial {
-  turned = @policy.turned(knob, setting)
+  Trial { setting, gain: @gain_under(@policy.turned(knob, setting)) }
+}
+
+pub fn Experiment.flip(self, switch: Switch) -> Usd {
+  @gain_under(@policy.switched(switch, not @policy.is_on(switch)))
+}
+
+fn Experiment.gain_under(self, changed: Policy) -> Usd {
   var forecast = Forecast {}
-  for subscriber in @late_payers { forecast.add(follow(subscriber, turned, @outages)) }
-  Trial { setting, gain: forecast.net() - @net }
+  for subscriber in @late_payers { forecast.add(follow(subscriber, changed, @outages)) }
+  forecast.net() - @net
 }
 
 pub fn best(trials: [Trial]) -> Trial? {

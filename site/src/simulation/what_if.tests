@@ -27,3 +27,13 @@ test "leaving out those who paid on time changes no trial, in hard cases" (seed:
   gain = Forecast.of(turned.recoveries).net() - Forecast.of(month.recoveries).net()
   expect Experiment(month).run(knob, setting).gain == gain
 }
+
+test "a flip gains just what the whole month would, in hard cases" (seed: u16, switch: Switch) {
+  cases = hard_cases(seed)
+  everyone = cases.map(it => it.who).sorted_by(it => it.renews_on)
+  month = Month(everyone, cases[0].policy, outages_on(cases[0].down))
+  other = month.policy.switched(switch, not month.policy.is_on(switch))
+  flipped = Month(everyone, other, month.outages)
+  gain = Forecast.of(flipped.recoveries).net() - Forecast.of(month.recoveries).net()
+  expect Experiment(month).flip(switch) == gain
+}

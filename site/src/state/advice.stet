@@ -1,9 +1,11 @@
-// Tries every setting of every knob in the background, once the sliders have come to rest.
-import ../billing/policy { Knob }
+// Tries every setting of every knob and switch in the background, once the sliders have come to rest.
+import ../billing/policy { Knob, Switch }
 import ../simulation/what_if { Experiment, Trial }
+import ../world/subscriber { Usd }
 import ./settings
 
 pub var trials = Map<Knob, List<Trial>>()
+pub var flip_gains = Map<Switch, Usd>()
 
 // This is true while the trials are those of an earlier policy, or of other outages.
 pub var is_stale = true
@@ -24,6 +26,13 @@ task try_settings {
     }
   }
 
+  var flips = Map<Switch, Usd>()
+  for switch in Switch.all {
+    flips[switch] = experiment.flip(switch)
+    await sleep(1ms)
+  }
+
   @trials = found
+  @flip_gains = flips
   @is_stale = false
 }

@@ -12,7 +12,7 @@
 .gains i { flex: 1; margin-inline: 1px; border-radius: 2px 2px 0 0 }
 .gains .up { min-height: 1px; background: var(--success-mark); opacity: 0.4 }
 
-.suggestion {
+.suggestion, .flip-gain {
   padding: 0 0.4rem;
   border-radius: 1rem;
   background: var(--success-soft);

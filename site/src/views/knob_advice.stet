@@ -1,5 +1,5 @@
-// What the other settings of one slider would do to the net revenue.
-import ../billing/policy { Knob }
+// What the other settings of one slider or switch would do to the net revenue.
+import ../billing/policy { Knob, Switch }
 import ../simulation/what_if { Trial, best }
 import ../state/advice
 import ../state/settings
@@ -45,4 +45,14 @@ view Offer(knob: Knob, trial: Trial) {
   >
     "Try {setting}: {gain(trial.gain)}"
   </button>
+}
+
+pub view FlipGain(switch: Switch) {
+  amount = advice.flip_gains.get(switch) else return
+
+  if amount > 0.00 {
+    <small class="flip-gain" class.stale={advice.is_stale} data-tip="What flipping it would gain">
+      {gain(amount)}
+    </small>
+  }
 }

@@ -37,6 +37,10 @@ label { font-size: 0.86rem }
   margin: 0;
 }
 
+/* A gain always has room beside its switch, so that no slider moves when one appears. */
+.toggle { display: grid; grid-template-columns: 1fr 4rem; align-items: center }
+.toggle > :global(small) { justify-self: end; margin: 0 }
+
 .last-call { display: grid; gap: inherit; padding-top: 0.7rem; border-top: 1px solid var(--border) }
 
 .small-print { font-size: 0.75rem }

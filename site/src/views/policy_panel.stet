@@ -5,7 +5,7 @@ import ../simulation/forecast { Forecast, charge_fee, late_day_percent, reminder
 import ../simulation/month { Month }
 import ../state/settings
 import ./format { dollars, gain }
-import ./knob_advice { GainBars, Suggestion }
+import ./knob_advice { FlipGain, GainBars, Suggestion }
 
 action reset() {
   restart if running
@@ -34,7 +34,8 @@ pub view PolicyPanel() {
       <Slider knob={:stretch_days}/>
     </div>
     <p class="muted small-print">
-      "Green bars mark the settings that would earn more. "
+      "Green bars mark the settings that would earn more, and a figure beside a switch is what "
+      "flipping it would gain. "
       "Each charge costs ${charge_fee}, each reminder or notice ${reminder_cost}, and each day "
       "past due {late_day_percent}% of the plan."
     </p>
@@ -83,13 +84,16 @@ view Slider(knob: Knob) {
 }
 
 view Toggle(switch: Switch) {
-  <label>
-    <input
-      type="checkbox"
-      role="switch"
-      checked={settings.chosen_policy.is_on(switch)}
-      on.change={settings.set_switch(switch, checked)}
-    />
-    {switch.title}
-  </label>
+  <div class="toggle toggle-{switch.name}">
+    <label>
+      <input
+        type="checkbox"
+        role="switch"
+        checked={settings.chosen_policy.is_on(switch)}
+        on.change={settings.set_switch(switch, checked)}
+      />
+      {switch.title}
+    </label>
+    <FlipGain switch={switch}/>
+  </div>
 }

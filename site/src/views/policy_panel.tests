@@ -110,3 +110,30 @@ test "a slider that has a green bar isn't said to be at its best" {
   expect tab.texts(css(".knob-funds_gap .suggestion, .knob-funds_gap .at-best"))
     == ["Try 3: +$0.58"]
 }
+
+test "a switch shows what flipping it would gain, and nothing once that's been taken" {
+  tab = open_tab("/")
+  tab.click("Wait for payday if funds are short")
+  wait(1s)
+  hasty = Policy { waits_for_payday: false }
+  cents = fates().sum(net_cents) - fates(hasty).sum(net_cents)
+  offer = css(".toggle-waits_for_payday .flip-gain")
+  expect tab.texts(offer) == ["+${((cents + 50) / 100).with_commas()}"]
+
+  tab.click("Wait for payday if funds are short")
+  expect tab.count(css(".toggle-waits_for_payday .stale")) == 1
+  wait(1s)
+  expect tab.count(offer) == 0
+}
+
+test "a slider that earns most when it's off offers that" {
+  tab = open_tab("/")
+  tab.type("Retries", "0")
+  tab.type("Reminders", "0")
+  tab.type("Stretch to payday", "5")
+  wait(1s)
+  offer = css(".knob-stretch_days .suggestion")
+  expect tab.texts(offer)[0].starts_with("Try Off: +$")
+  tab.click(offer)
+  expect tab.value("Stretch to payday") == "0"
+}
