@@ -203,3 +203,14 @@ test "a fresh page has the same figures as before, and says what each of the thr
   expect tab.texts(css(".toggle-saves_last_retry small")) == ["+$1,757"]
   expect tab.count(css(".toggle-waits_for_payday small")) == 0
 }
+
+test "with all three on, Final notices counts those sent, recovered, open and canceled" {
+  tab = open_tab("/")
+  turn_all_three_on(tab)
+  tab.click("Final notices")
+  expect tab.texts(css(".notice-counts dt")) == ["Sent", "Recovered", "Open", "Canceled"]
+  tab.type("Day shown", "17")
+  expect tab.texts(css(".notice-counts dd")) == ["161", "90", "35", "36"]
+  tab.type("Day shown", "47")
+  expect tab.texts(css(".notice-counts dd")) == ["403", "272", "0", "131"]
+}

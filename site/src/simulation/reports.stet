@@ -35,6 +35,27 @@ pub fn subscriber_rows(month: Month, today: Day) -> List<SubscriberRow> {
   })
 }
 
+pub data NoticeRow { id: Size, name: Text, price: Usd, sent_on: Day, named_day: Day, stage: Stage }
+pub NoticeRow is fields.Fields
+
+// These are in the subscribers' order.
+pub fn notice_rows(month: Month, today: Day) -> List<NoticeRow> {
+  month.recoveries.filter_map(it => notice_row(it, today))
+}
+
+fn notice_row(recovery: Recovery, today: Day) -> NoticeRow? {
+  notice = try recovery.notice
+  if notice.sent_on > today { return none }
+  NoticeRow {
+    id: recovery.subscriber.id,
+    name: recovery.subscriber.name,
+    price: recovery.subscriber.plan.price,
+    sent_on: notice.sent_on,
+    named_day: notice.named_day,
+    stage: recovery.stage_on(today),
+  }
+}
+
 // What has become of a group's failed renewals.
 pub data Outcomes { failed: Int, recovered: Int, open: Int, canceled: Int }
 
@@ -61,6 +82,15 @@ pub fn day_rows(month: Month, today: Day) -> List<DayRow> {
   }
 
   rows
+}
+
+pub fn notice_outcomes(rows: [NoticeRow]) -> Outcomes {
+  Outcomes {
+    failed: rows.size,
+    recovered: rows.count(it => it.stage == :recovered),
+    open: rows.count(it => it.stage.is_open),
+    canceled: rows.count(it => it.stage == :canceled),
+  }
 }
 
 fn outcomes_in(totals: Tally) -> Outcomes {

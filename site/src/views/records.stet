@@ -1,6 +1,7 @@
 // The tables under the charts. A row of either summary leads to the subscribers that it counts.
 import extra/data_table { Query }
 import widgets/tabs
+import ./notice_table { FinalNotices }
 import ./outcome_tables { DayTable, FailureTable }
 import ./subscriber_table { SubscriberTable }
 
@@ -8,6 +9,7 @@ table Report  | title: Str {
   failures    | "By failure"
   days        | "Day by day"
   subscribers | "Subscribers"
+  notices     | "Final notices"
 }
 
 const everyone = Query { page_size: 10 }
@@ -36,6 +38,7 @@ pub view Records() {
         :failures => <FailureTable on.pick={list_subscribers("failure", value.name)}/>
         :days => <DayTable on.pick={list_subscribers("renews_on", "{value}")}/>
         :subscribers => <SubscriberTable query={edit @query}/>
+        :notices => <FinalNotices/>
       }
     </tabs.Panel>
   </section>
