@@ -24,8 +24,8 @@ pub Policy is Json
 // The days that are added to someone's grace if they're short of funds. It's stretched all the way
 // to their payday, or not at all.
 pub fn Policy.stretch_for(self, days_to_payday: Int) -> DaysOrOff {
-  shortfall = days_to_payday - @grace_days
-  if 0 < shortfall <= @stretch_days { shortfall } else { 0 }
+  is_in_reach = @grace_days < days_to_payday <= @grace_days + @stretch_days
+  if is_in_reach { days_to_payday - @grace_days } else { 0 }
 }
 
 // The numbers in a policy, each of which gets a slider.

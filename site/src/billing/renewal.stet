@@ -65,7 +65,8 @@ pub type Renewal {
   claim if @canceled_on is not none {
     every attempt in @attempts { has_failed(attempt) }
   }
-  // Nor does anybody get more grace than the policy gives.
+  // Nor does anybody get more grace than they're given.
+  claim @grace_days >= 1
   claim @grace_spent.size <= @grace_days
   claim @grace_spent.size < @grace_days or @canceled_on is not none
 

@@ -139,8 +139,26 @@ pub fn is_reminder_due(renewal: Renewal, policy: Policy, sent: [Day], today: Day
   renewal.outages.working_days_since(sent.last() else declined_on, today) >= policy.reminder_gap
 }
 
+// Counts the days of grace that will remain after today. The day of the first decline isn't one.
+pub spec fn grace_after(renewal: Renewal, today: Day) -> Int {
+  used_today = if renewal.first_declined_on == today { 0 } else { 1 }
+  renewal.grace_days - renewal.grace_spent.size - used_today
+}
+
+pub spec fn is_time_for_notice(renewal: Renewal, policy: Policy, today: Day) -> Bool {
+  policy.notice_days > 0
+    and renewal.standing() is :past_due(_)
+    and not renewal.outages.is_down(today)
+    and grace_after(renewal, today) <= policy.notice_days
+}
+
 // Returns the final notice for someone who has yet to get one, or none if it shouldn't go today.
 pub fn notice_due(renewal: Renewal, policy: Policy, today: Day) -> Notice? {
+  claim (result is not none) == is_time_for_notice(renewal, policy, today)
+  claim if result is some(notice) {
+    notice.sent_on == today and notice.named_day == today + grace_after(renewal, today)
+  }
+
   if policy.notice_days == 0 or renewal.outages.is_down(today) { return none }
   if renewal.standing() is not :past_due(_) { return none }
   named_day = renewal.grace_ends_on(today)

@@ -1,8 +1,10 @@
 // The words that Recovery's claims use. They read the processor's ledger, and never run.
 import ../billing/calendar { Day }
 import ../billing/policy { Policy }
-import ../billing/renewal { Answer, Attempt, Decline }
+import ../billing/renewal { Answer, Attempt, Decline, Renewal }
+import ../billing/schedule { Notice }
 import ../world/processor { Charge }
+import ../world/subscriber { Subscriber }
 import ./recovery { Entry, Recovery }
 import ./stage { Stage }
 
@@ -51,6 +53,19 @@ pub spec fn could_be_retried(charges: [Charge], policy: Policy, day: Day) -> Boo
   latest = charges.last() else return false
   may_yet_work = latest.outcome is :declined(:short_of_funds) | :declined(:bank_hold)
   may_yet_work and latest.day < day and tries_used(charges) <= policy.retries
+}
+
+// The grace that someone is owed once they've been declined.
+pub spec fn grace_owed(who: Subscriber, policy: Policy) -> Int {
+  days = who.payday() - who.renews_on
+  is_in_reach = policy.grace_days < days <= policy.grace_days + policy.stretch_days
+  if who.luck.trouble is :short_of_funds(_) and is_in_reach { days } else { policy.grace_days }
+}
+
+// Says whether just one day of grace was left as this day began.
+pub spec fn has_one_day_left(renewal: Renewal, day: Day) -> Bool {
+  has_begun = renewal.first_declined_on is some(start) and start < day
+  has_begun and renewal.grace_spent.count(it => it < day) == renewal.grace_days - 1
 }
 
 // Says whether the records show that the renewal stood at this stage when the day ended.
@@ -109,6 +124,14 @@ pub spec fn answer_given(charge: Charge) -> [Answer] {
 
 pub spec fn reminder_noted(entry: Entry) -> [Day] {
   if entry.event is :reminded(_) { [entry.day] } else { [] }
+}
+
+pub spec fn notice_noted(entry: Entry) -> [Notice] {
+  if entry.event is :gave_notice(named_day) {
+    [Notice { sent_on: entry.day, named_day }]
+  } else {
+    []
+  }
 }
 
 pub spec fn cancellation_noted(entry: Entry) -> [Day] {

@@ -7,8 +7,8 @@ import ../billing/schedule { Notice, Occasion, Wait }
 import ../world/processor { Charge, Ledger }
 import ../world/subscriber { CardSource, Subscriber, max_lookup_days }
 import ./promises {
-  agrees, bears_out, could_be_retried, is_paid_by, is_unknown_on, leaves_dead_cards_alone, payments,
-  tries_used, waits_for_each_outcome, was_taken_on,
+  agrees, bears_out, could_be_retried, grace_owed, has_one_day_left, is_paid_by, is_unknown_on,
+  leaves_dead_cards_alone, payments, tries_used, waits_for_each_outcome, was_taken_on,
 }
 import ./stage { Stage, stage_for }
 
@@ -40,7 +40,20 @@ pub type Recovery {
   // The console's books agree with the processor's, so its rules hold for the real charges.
   claim @ledger.charges.size == @renewal.attempts.size
   claim every i in 0..@ledger.charges.size { agrees(@renewal.attempts[i], @ledger.charges[i]) }
-  claim @renewal.grace_days == @policy.grace_days
+  // Grace is the policy's until a decline is heard, and is then stretched for just those it's owed.
+  claim @renewal.stretch == @policy.stretch_for(@subscriber.days_to_payday)
+  claim @renewal.grace_days
+    == if @renewal.first_declined_on is none {
+      @policy.grace_days
+    } else {
+      grace_owed(@subscriber, @policy)
+    }
+  // Those whose trouble is short funds are just the ones who are declined for that.
+  claim every charge in @ledger.charges {
+    if charge.outcome is :declined(reason) {
+      (reason == :short_of_funds) == (@subscriber.luck.trouble is :short_of_funds(_))
+    }
+  }
   // Whose renewal it is, and on what terms, never changes.
   claim every method {
     @subscriber == old @subscriber
@@ -52,12 +65,15 @@ pub type Recovery {
     @subscriber.renews_on <= charge.day <= (charge.told_on else charge.day) <= @today()
   }
   claim every day in @renewal.grace_spent { day < @today() }
+  claim every day in @reminders { day <= @today() }
   // A cancellation is dated by the last day that was run.
   claim if @renewal.canceled_on is some(end) { end == @today() - 1 }
   // The brief's three rules about charges hold of what the processor really did.
   claim payments(@ledger.charges) <= 1
   claim waits_for_each_outcome(@ledger.charges)
   claim leaves_dead_cards_alone(@ledger.charges)
+  // A new card only comes after a decline.
+  claim @renewal.card == 0 or @renewal.first_declined_on is not none
   // A card that works is never declined, so no outage or timeout cancels its owner.
   claim every charge in @ledger.charges {
     if charge.outcome is :declined(_) {
@@ -88,6 +104,35 @@ pub type Recovery {
   }
   // The schedule counts neither a lost charge nor a new card as a try.
   claim schedule.declines_heard(@renewal) <= tries_used(@ledger.charges)
+  // With Final notice on, nobody is canceled without one, or before the day that it named, and they
+  // first get all of its days as grace.
+  claim if @policy.notice_days > 0 and @renewal.canceled_on is some(end) {
+    @notice is some(notice)
+      and notice.named_day <= end
+      and @renewal.grace_spent.count(it => it > notice.sent_on) == @days_of_notice()
+  }
+  // A notice goes only if it's turned on, and to someone who's known to owe. No reminder follows.
+  claim if @notice is some(notice) {
+    @policy.notice_days > 0
+      and notice.named_day == notice.sent_on + @days_of_notice()
+      and (@renewal.first_declined_on is some(start) and start <= notice.sent_on)
+      and not @renewal.outages.is_down(notice.sent_on)
+      and not is_paid_by(@ledger.charges, notice.sent_on)
+      and (every charge in @ledger.charges { not is_unknown_on(charge, notice.sent_on) })
+      and every day in @reminders { day < notice.sent_on }
+  }
+  claim @is_notice_on_course()
+  // With the last retry saved, a card that may yet work is tried with one day of grace left.
+  claim if @is_saving_a_retry() and @renewal.canceled_on is not none {
+    @ledger.charges.last() is some(latest)
+      and latest.outcome is :declined(reason)
+      and (reason.is_permanent or has_one_day_left(@renewal, latest.day))
+  }
+  // That's because the last retry, or its resend, never goes any sooner.
+  claim if @is_saving_a_retry() and @ledger.charges.last() is some(latest) and latest.card == 0 {
+    tries = tries_used(@ledger.charges) + if latest.outcome == :not_received { 1 } else { 0 }
+    tries <= @policy.retries or has_one_day_left(@renewal, latest.day)
+  }
   claim @renewal.is_settled() or @is_on_course()
   // The dots and figures come from the stages, and each is true of its day.
   claim every i in 0..@stages.size { bears_out(self, @stages[i], @subscriber.renews_on + i) }
@@ -95,6 +140,8 @@ pub type Recovery {
   claim @journal.flat_map(promises.charge_noted) == @ledger.charges.map(it => it.day)
   claim @journal.flat_map(promises.answer_noted) == @ledger.charges.flat_map(promises.answer_given)
   claim @journal.flat_map(promises.reminder_noted) == @reminders
+  claim @journal.flat_map(promises.notice_noted)
+    == if @notice is some(notice) { [notice] } else { [] }
   claim @journal.flat_map(promises.cancellation_noted)
     == if @renewal.canceled_on is some(end) { [end] } else { [] }
 
@@ -126,6 +173,44 @@ spec fn Recovery.is_on_course(self) -> Bool {
     and @today() <= last_lookup + 1 + @renewal.grace_spent.size
 }
 
+spec fn Recovery.is_saving_a_retry(self) -> Bool {
+  @policy.saves_last_retry and @policy.retries > 0
+}
+
+spec fn Recovery.days_of_notice(self) -> Int { min(@policy.notice_days, @renewal.grace_days) }
+
+// This is why a notice gives just its days. None is overdue, and the grace that's left after one is
+// what it promised, less what's been used since.
+spec fn Recovery.is_notice_on_course(self) -> Bool {
+  start = @renewal.first_declined_on else return @notice is none
+  left = @renewal.grace_days - @renewal.grace_spent.size
+  match @notice {
+    none => @policy.notice_days == 0
+      or left > @policy.notice_days
+      or start == @today()
+      or @renewal.standing() == :paid
+    some(notice) if notice.sent_on == @today() => @renewal.standing() is :past_due(_)
+      and schedule.grace_after(@renewal, @today()) == @days_of_notice()
+    some(notice) => {
+      used = @renewal.grace_spent.count(it => it > notice.sent_on)
+      start <= notice.sent_on < @today() - used and left + used == @days_of_notice()
+    }
+  }
+}
+
+// No reminder or notice has gone out yet today.
+spec fn Recovery.is_before_the_mail(self) -> Bool {
+  (every day in @reminders { day < @today() })
+    and not (@notice is some(notice) and notice.sent_on >= @today())
+}
+
+// A notice can always go on the day of the first decline. That's heard with the processor up, so a
+// retry on the same day can't time out.
+spec fn Recovery.can_tell_of_decline(self) -> Bool {
+  if @renewal.first_declined_on != @today() { return true }
+  not @renewal.outages.is_down(@today()) and @renewal.standing() is :past_due(_) | :paid
+}
+
 // A day may end only when there's nothing more that the console should do in it.
 spec fn Recovery.is_done_for_today(self) -> Bool {
   (today, outages) = (@today(), @renewal.outages)
@@ -151,7 +236,13 @@ pub fn follow(subscriber: Subscriber, policy: Policy, outages: Outages) -> Recov
 
   // The types' own claims are about this subscriber, this policy and these outages.
   claim result.subscriber == subscriber and result.policy == policy
-  claim result.renewal.grace_days == policy.grace_days and result.renewal.outages == outages
+  claim result.renewal.outages == outages
+  claim result.renewal.grace_days
+    == if result.renewal.first_declined_on is none {
+      policy.grace_days
+    } else {
+      grace_owed(subscriber, policy)
+    }
 
   stretch = policy.stretch_for(subscriber.days_to_payday)
   renewal = Renewal(policy.grace_days, outages, stretch: stretch)
@@ -199,6 +290,8 @@ pub fn Recovery.grace_left_on(self, day: Day) -> Int? {
 
 fn Recovery.run_day(edit self, today: Day) {
   proved require @is_running(today) and not @renewal.is_settled()
+  proved require @is_before_the_mail() and @renewal.first_declined_on != today
+  claim @is_before_the_mail() and @renewal.first_declined_on != today + 1
   claim @today() == today + 1
   claim if @renewal.is_settled() { @is_finished() } else { @is_running(today + 1) }
 
@@ -211,7 +304,7 @@ fn Recovery.run_day(edit self, today: Day) {
 }
 
 fn Recovery.receive_card(edit self, today: Day) {
-  proved require not @renewal.is_settled()
+  proved require not @renewal.is_settled() and @is_before_the_mail()
 
   declined_on = @renewal.first_declined_on else return
   if @renewal.card > 0 { return }
@@ -221,8 +314,9 @@ fn Recovery.receive_card(edit self, today: Day) {
 }
 
 fn Recovery.check_unknown_outcome(edit self, today: Day) {
-  proved require @is_running(today)
+  proved require @is_running(today) and @is_before_the_mail() and @can_tell_of_decline()
   claim @renewal.standing() != :unknown or today < last_lookup
+  claim @can_tell_of_decline()
 
   if @renewal.standing() != :unknown or @renewal.outages.is_down(today) { return }
   reply = @ledger.look_up(@subscriber, today, @renewal.outages)
@@ -233,9 +327,9 @@ fn Recovery.check_unknown_outcome(edit self, today: Day) {
 }
 
 fn Recovery.charge_if_due(edit self, today: Day) {
-  proved require @is_running(today)
+  proved require @is_running(today) and @is_before_the_mail() and @can_tell_of_decline()
   proved require @renewal.standing() != :unknown or today < last_lookup
-  claim @is_done_for_today()
+  claim @is_done_for_today() and @can_tell_of_decline()
 
   occasion = schedule.charge_due(@renewal, @policy, @subscriber.payday(), today) else return
 
@@ -246,6 +340,9 @@ fn Recovery.charge_if_due(edit self, today: Day) {
   // So no money has been taken yet.
   prove payments(@ledger.charges) == 0
 
+  // All the grace that's been used was used before today, which tells how much a retry finds left.
+  prove @renewal.grace_spent.count(it => it < today) == @renewal.grace_spent.size
+
   @renewal.begin_charge(today)
   reply = @ledger.charge(@subscriber, @renewal.card, today, @renewal.outages)
   if reply is some(outcome) { @renewal.record_answer(today, outcome) }
@@ -255,7 +352,8 @@ fn Recovery.charge_if_due(edit self, today: Day) {
 }
 
 fn Recovery.give_notice_if_due(edit self, today: Day) {
-  proved require @is_running(today)
+  proved require @is_running(today) and @is_before_the_mail()
+  claim @notice is not none or not schedule.is_time_for_notice(@renewal, @policy, today)
 
   if @notice is not none { return }
   notice = schedule.notice_due(@renewal, @policy, today) else return
@@ -274,7 +372,8 @@ fn Recovery.remind_if_due(edit self, today: Day) {
 
 fn Recovery.close_day(edit self, today: Day) {
   proved require @is_running(today)
-  proved require @is_done_for_today()
+  proved require @is_done_for_today() and @can_tell_of_decline()
+  proved require @notice is not none or not schedule.is_time_for_notice(@renewal, @policy, today)
   claim if @renewal.is_settled() { @is_finished() } else { @is_running(today + 1) }
 
   @renewal.close_day(today)

@@ -1,4 +1,5 @@
-// Tries every setting of every knob and switch in the background, once the sliders have come to rest.
+// Tries every setting of every knob and switch in the background, once the sliders have come to
+// rest.
 import ../billing/policy { Knob, Switch }
 import ../simulation/what_if { Experiment, Trial }
 import ../world/subscriber { Usd }
