@@ -214,3 +214,14 @@ test "with all three on, Final notices counts those sent, recovered, open and ca
   tab.type("Day shown", "47")
   expect tab.texts(css(".notice-counts dd")) == ["403", "272", "0", "131"]
 }
+
+test "with the longest grace and stretch after a month's outage, all is settled by July 31" {
+  tab = open_tab("/")
+  turn_all_three_on(tab)
+  tab.type("Grace period", "21")
+  inject(tab, 1, 30)
+  tab.type("Day shown", "61")
+  expect date_shown(tab) == "July 31" and tab.is_disabled("Next day")
+  expect_board_on(tab, 61, Policy { ..all_three, grace_days: 21 }, List.filled_by(30, i => i + 1))
+  expect tab.texts(css(".harms dl div:first-child dd")) == ["0", "0", "0", "0", "0"]
+}

@@ -21,11 +21,11 @@ pub fn expect_board_on(tab: BrowserTab, day: Int, chosen: Policy = Policy {}, do
   expect tab.texts(css(".figures dd")) == [
     on_time.with_commas(),
     "of {due.size.with_commas()} due so far",
-    "{open.size}",
+    open.size.with_commas(),
     "{worth(open)} at risk",
-    "{recovered.size}",
+    recovered.size.with_commas(),
     "{worth(recovered)}, {share}% of failures",
-    "{canceled.size}",
+    canceled.size.with_commas(),
     "{worth(canceled)} lost",
   ]
 
