@@ -9,11 +9,11 @@ A subscription billing console that chooses when to retry each declined renewal,
 ## Using it
 
 - **Play the month,** or drag along the chart at the top. Each dot is a subscriber, above the day on which they renew.
-- **Tune the policy.** The whole month reruns as you move a slider. Green bars mark the settings that would earn more, and "Try" takes the best.
+- **Tune the policy.** The whole month reruns as you move a slider. Green bars mark the settings that would earn more, and "Try" takes the best. A switch shows what flipping it would gain, if anything.
 - **Inject an outage,** or press a day under the dots. The slider only chooses what the button would inject, and the panel lists the outages that are on, or says that none is. Safeguards counts who was harmed, beside a careless biller that's there only for comparison and keeps none of the rules.
-- **Read anyone's timeline** by picking their dot, or their name under Subscribers. The other two tables follow each kind of failure, and each day's renewals, to their ends.
+- **Read anyone's timeline** by picking their dot, or their name under Subscribers. The other tables follow each kind of failure, each day's renewals and each final notice to their ends.
 
-The browser remembers the policy and the outages. Undoing a reset of the policy keeps any setting that's been changed since.
+The browser remembers the policy and the outages. Undoing a reset of the policy keeps any setting that's been changed since. A policy that was saved before there was a last call opens with that off.
 
 | Failure | What the console does |
 |-|-|
@@ -22,7 +22,7 @@ The browser remembers the policy and the outages. Undoing a reset of the policy 
 | Expired card | Never retries. Sends reminders, and waits for the bank to reissue it. |
 | Closed card | Never retries. Sends reminders. |
 | Timeout | Looks the charge up, and resends it only if it never arrived. |
-| Outage | Holds charges and reminders, and stops the clock on grace. |
+| Outage | Holds charges, reminders and notices, and stops the clock on grace. |
 
 ## Last call
 
@@ -38,6 +38,8 @@ Three settings aim at the end of grace. All start off, and the careless biller i
   - That's so whether or not the policy waits for payday. Their grace starts and pauses like anyone's, and the notice, the last retry and "Grace left" all go by it.
   - The calendar runs longer by this setting.
 
+Final notices lists those who've been sent one by the day shown, newest first, and then in the order of Subscribers. A timeline shows the notice and marks its tile. It says when grace was stretched, when a retry is being saved, and if an outage put off the day that was named.
+
 ## The rules
 
 These are **proved** for every subscriber, policy and pattern of outages, in [renewal.stet](site/src/billing/renewal.stet) and [recovery.stet](site/src/simulation/recovery.stet). Those about charges are proved of the simulated processor's ledger, and not just of what the console believes.
@@ -48,32 +50,36 @@ These are **proved** for every subscriber, policy and pattern of outages, in [re
 4. No day of an outage counts against the grace period, and nor does a day that ends with an outcome unknown.
 5. Nobody is canceled until they've been declined, and have then had every day of their grace with the processor up.
 6. Nobody is canceled whose money was taken, whose charge has an unknown outcome, who has a new card on file, or whose card never had anything wrong with it.
-7. No charge is sent from an outage's second day until it ends, and no reminder on any of its days.
+7. No charge is sent from an outage's second day until it ends, and no reminder or final notice on any of its days.
 8. Nobody gets more retries or reminders than the policy allows. A charge that never arrived doesn't use up a retry, and nor does one on a new card.
 9. Nobody who's short of funds or on hold is canceled with a retry left, unless their card was tried that same day.
 10. Every renewal ends up paid or canceled, by the last day that the page shows.
 11. Nobody's status is "Paid on time" or "Recovered" before the payment is known, and nobody whose money was taken on their due day is ever "Recovered".
+12. With Final notice on, nobody is canceled without exactly one notice, or before the day that it named. After it they get that many days of grace with the processor up, or all of their grace if that's shorter.
+13. A final notice goes only if that setting is on, and only to someone who's been declined, hasn't paid and has no outcome unknown. No reminder goes on its day or after.
+14. With Save the last retry on and Retries above 0, nobody who's short of funds or on hold is canceled unless their card was tried with just one day of grace left.
+15. Everyone's grace is the grace period, except for those whom Stretch to payday covers. Once they've been declined, theirs is the days from their due day to their expected payday.
 
 These are proved too, **up to a point:**
 
 | What's proved | Where the proof stops |
 |-|-|
-| The [schedule](site/src/billing/schedule.stet) calls for a charge or a reminder on just the days that the policy says, and leaves outages out of each gap. | That's about one day's answer. The dates over a whole renewal are only tested. |
+| The [schedule](site/src/billing/schedule.stet) calls for a charge, a reminder or a final notice on just the days that the policy says, and leaves outages out of each gap. | That's about one day's answer. The dates over a whole renewal are only tested. |
 | A [month](site/src/simulation/month.stet) follows each of its subscribers to the end, under its own policy and outages. | That the page gives it what the controls say is only tested. |
 | The ledger and the date of cancellation [bear out](site/src/simulation/promises.stet) a renewal's status on any day. The [tallies](site/src/simulation/tally.stet) have the right count and amount for each status, and each dot has its subscriber's status. | From an outage's second day, the claim lets a declined renewal show either its decline or "Held by outage". Which it shows is only tested, as are the totals across statuses, and that everyone gets a dot. |
 | A renewal that's due [has a failure](site/src/simulation/reports.stet) just when it isn't known to have been paid on time. | Which failure it's given is only tested, as is what the tables and their filters make of it. |
-| The journal behind a timeline has each charge, answer, reminder and cancellation on its real day, and makes none up. | Its other entries, and the sentences that tell it, are only tested. |
-| The [forecast](site/src/simulation/forecast.stet) is only given settled renewals. It collects just what the processor took, and counts just those who were canceled. Someone who pays adds the cost of their charges, their reminders and the days until their money was taken, and of no day after that. | What the canceled cost is only tested, as is the month's total of costs. |
-| The [advice](site/src/simulation/what_if.stet) picks the setting that gains most, whenever one that it tried gains anything. | Trying each setting, and working out its gain, are only tested. |
+| The journal behind a timeline has each charge, answer, reminder, final notice and cancellation on its real day, and makes none up. | Its other entries, such as a stretch of grace, and the sentences that tell it, are only tested. |
+| The [forecast](site/src/simulation/forecast.stet) is only given settled renewals. It collects just what the processor took, and counts just those who were canceled. Someone who pays adds the cost of their charges, their reminders, any notice and the days until their money was taken, and of no day after that. | What the canceled cost is only tested, as is the month's total of costs. |
+| The [advice](site/src/simulation/what_if.stet) picks the setting that gains most, whenever one that it tried gains anything. | Trying each setting, and working out its gain, are only tested, as is the gain beside a switch. |
 | The console's [audit](site/src/simulation/comparison.stet) reads everyone's real charges and days of grace, and reports anyone who's canceled but would have paid with no outage. | How it spots the other four harms is only tested, as are the counts that Safeguards shows. |
 
 These are **only tested:**
 
 - Someone with card trouble who would have been recovered with no outage is also recovered with one. The page also **checks this as it runs,** and counts anyone who's lost by the day shown as "Canceled by outage".
-- The date of every charge, reminder and day of grace. They're compared with a [separate model](site/src/model.tests) on generated subscribers, policies and outages. A [shorter one](site/src/calm_model.tests) checks each ending when there's no outage.
-- What a timeline says about grace, and about the day of the next retry. That day is kept unless an outage or a new card comes first.
+- The date of every charge, reminder, notice and day of grace. They're compared with a [separate model](site/src/model.tests) on generated subscribers, policies and outages. A [shorter one](site/src/calm_model.tests) checks each ending when there's no outage.
+- What a timeline says about grace, about a notice, and about the day of the next retry. That day is kept unless an outage or a new card comes first.
 - How the made-up banks and people behave, such as when a new card turns up, and all that the careless biller does.
-- The rest of the tables' rows, and all that the page draws. Page tests read it back, and compare its figures with the model.
+- The list of final notices and its counts, the rest of the tables' rows, and all that the page draws. Page tests read it back, and compare its figures with the model.
 
 ## What the owner has settled
 
@@ -91,9 +97,11 @@ These are **only tested:**
 - An outage comes without warning. That day's charges time out, and some have taken the money. From its second day, charges are held.
 - Grace starts the day after the first decline, and also stands still while an outcome is unknown.
 - A new card always works.
+- An earlier retry that's brought forward to the last day of grace takes that day's one try, so the saved retry then goes unused.
+- If an outage begins on the day of the saved retry and the bank declines it, that was the try with one day of grace left. It isn't sent again when the outage ends.
 - The tables blame a timeout or an outage only until a decline turns up behind it.
 - An outage gives people longer to reach payday, so it can lower the number canceled while it raises the costs.
-- All rates and costs are invented, and failures are commoner than they would be in a real business. The advice is about this one month, and varies one slider at a time.
+- All rates and costs are invented, and failures are commoner than they would be in a real business. The advice is about this one month, and varies one slider or switch at a time.
 
 ## The code
 
