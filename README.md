@@ -6,6 +6,10 @@ A subscription billing console that chooses when to retry each declined renewal,
     stet prove
     stet test           # a few tests need Chromium
 
+## A question for the owner
+
+**Should a retry go at a weekend if grace ends before Monday?** For now it does, on the last day of grace, even with Retry on weekdays only. Waiting would cancel someone with a retry unused, which rules 9 and 14 forbid, and the ticket keeps grace running at weekends. To have no weekend retries at all, either those two rules have to give way, or grace has to run on to Monday.
+
 ## Using it
 
 - **Play the month,** or drag along the chart at the top. Each dot is a subscriber, above the day on which they renew.
@@ -13,7 +17,7 @@ A subscription billing console that chooses when to retry each declined renewal,
 - **Inject an outage,** or press a day under the dots. The slider only chooses what the button would inject, and the panel lists the outages that are on, or says that none is. Safeguards counts who was harmed, beside a careless biller that's there only for comparison and keeps none of the rules.
 - **Read anyone's timeline** by picking their dot, or their name under Subscribers. The other tables follow each kind of failure, each day's renewals and each final notice to their ends.
 
-The browser remembers the policy and the outages. Undoing a reset of the policy keeps any setting that's been changed since. A policy that was saved before there was a last call opens with that off.
+The browser remembers the policy and the outages. Undoing a reset of the policy keeps any setting that's been changed since. A policy that was saved before there was a last call, or Retry on weekdays only, opens with those off.
 
 | Failure | What the console does |
 |-|-|
@@ -23,6 +27,16 @@ The browser remembers the policy and the outages. Undoing a reset of the policy 
 | Closed card | Never retries. Sends reminders. |
 | Timeout | Looks the charge up, and resends it only if it never arrived. |
 | Outage | Holds charges, reminders and notices, and stops the clock on grace. |
+
+## Retry on weekdays only
+
+This switch starts off, and the careless biller ignores it. June 1 is a Tuesday, and there are no holidays.
+
+- A retry that would go on a Saturday or a Sunday waits for Monday, even a payday retry or one that an outage held. Waiting doesn't use up a retry.
+- If grace would end before Monday, the retry goes on the last day of grace, weekend or not. So does one that's saved for that day.
+- The gap to the next retry counts from the retry as it really went, and weekends count toward it.
+- Only retries wait. First charges, resends, new cards, checks on unknown outcomes, reminders, notices and grace all go on at weekends.
+- When a decline leaves a retry that will wait, the timeline says that it waits for Monday, and gives the date. If it can't wait, the timeline gives the last day of grace.
 
 ## Last call
 
