@@ -44,10 +44,21 @@ fn retry_days(subscriber: Subscriber, policy: Policy, asked_on: Int, heard_on: I
   waits = is_short and policy.waits_for_payday and asked_on < payday
   first = if waits { max(payday, heard_on) } else { heard_on + gap }
   deadline = heard_on + grace_of(subscriber, policy)
-  List.filled_by(policy.retries, i => {
+  var days = List<Int>()
+  for i in 0..policy.retries {
     is_saved = policy.saves_last_retry and i == policy.retries - 1
-    if is_saved { deadline } else { min(first + i * gap, deadline) }
-  })
+    planned = if days.last() is some(latest) { latest + gap } else { first }
+    days.push(
+      if is_saved { deadline } else { min(planned + days_put_off(planned, policy), deadline) }
+    )
+  }
+
+  days
+}
+
+// June 5 is a Saturday.
+fn days_put_off(day: Int, policy: Policy) -> Int {
+  if policy.retries_on_weekdays_only and day % 7 >= 5 { 7 - day % 7 } else { 0 }
 }
 
 fn reply_delay(subscriber: Subscriber, policy: Policy) -> Int? {
@@ -84,6 +95,7 @@ test "with no outage, the ending is as calculated for the page's subscribers" {
     retries: each(1, 4),
     waits_for_payday: each(true, false),
     grace_days: each(1, 14),
+    retries_on_weekdays_only: each(true, false),
   }
 
   for subscriber in population.generate(population.usual_seed) { expect_same(subscriber, policy) }

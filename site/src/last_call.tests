@@ -1,12 +1,11 @@
 // The three settings that aim at the end of grace. The names and figures here are the owner's.
 import test_tabs { BrowserTab, css, open_blank_tab, open_tab, wait }
 import ./billing/policy { Count, Policy }
-import ./model { outages_on }
 import ./simulation/forecast { Forecast }
-import ./simulation/recovery { Recovery, follow }
+import ./simulation/recovery { Recovery }
+import ./simulation/samples { recovery_of, tries }
 import ./simulation/story
 import ./views/driver { date_shown, expect_board_on, inject, search }
-import ./world/population
 
 with test_tabs
 
@@ -19,11 +18,6 @@ fn turn_all_three_on(tab: BrowserTab) {
   tab.type("Stretch to payday", "7")
 }
 
-fn recovery_of(name: Str, chosen: Policy, down: [Int] = []) -> Recovery {
-  found = population.generate(population.usual_seed).first_where(it => it.name == name)
-  follow(found else panic("there's no such subscriber"), chosen, outages_on(down))
-}
-
 fn headlines(followed: Recovery) -> List<Text> {
   story.tell(followed).map(it => "{it.day}: {it.title}")
 }
@@ -31,8 +25,6 @@ fn headlines(followed: Recovery) -> List<Text> {
 fn notice_of(followed: Recovery) -> (Int, Int)? {
   followed.notice.map(it => (it.sent_on, it.named_day))
 }
-
-fn tries(followed: Recovery) -> List<Int> { followed.ledger.charges.map(it => it.day) }
 
 fn last_call_shown(tab: BrowserTab) -> List<Text> {
   saving = if tab.is_checked("Save the last retry") { "On" } else { "Off" }

@@ -184,7 +184,17 @@ fn Case.retry_day(self, charges: [Sent], is_saved: Bool) -> Int? {
   // The last chance comes on the morning after the last day of grace but one, outage or not.
   days = [try declined_on(charges)] + @grace_days(charges)
   if latest.day == days[@allowed] { return none }
-  max(latest.heard_on, min(planned, days[@allowed - 1] + 1))
+  max(latest.heard_on, min(@retry_day_from(max(latest.heard_on, planned)), days[@allowed - 1] + 1))
+}
+
+pub const weekends = [5, 6, 12, 13, 19, 20, 26, 27, 33, 34, 40, 41, 47, 48, 54, 55, 61, 62]
+
+// A retry that waits for Monday may meet an outage there, and that may hold it until a weekend.
+fn Case.retry_day_from(self, planned: Int) -> Int {
+  if not @policy.retries_on_weekdays_only { return planned }
+  var day = planned
+  while weekends.has(day) or (@down.has(day) and @down.has(day - 1)) { day += 1 }
+  day
 }
 
 // Sends a charge as soon as no outage holds it, and again each time that it's found to be lost.

@@ -15,3 +15,13 @@ pub fn date(day: Day) -> Text {
 }
 
 expect date(30) == "June 30" and date(31) == "July 1"
+
+// June 1 is a Tuesday, and there are no holidays.
+const first_monday = 7
+
+pub fn is_weekend(day: Day) -> Bool { (day - first_monday).floor_mod(7) >= 5 }
+
+pub fn monday_after(day: Day) -> Day { day + 7 - (day - first_monday).floor_mod(7) }
+
+expect [1, 4, 5, 6, 7, 11, 12, 13, 14, 32, 33, 34, 35].filter(is_weekend) == [5, 6, 12, 13, 33, 34]
+expect [1, 5, 6, 7, 33].map(monday_after) == [7, 7, 7, 14, 35]

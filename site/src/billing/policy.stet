@@ -17,6 +17,7 @@ pub data Policy {
   notice_days: DaysOrOff = 0,
   saves_last_retry: Bool = false,
   stretch_days: DaysOrOff = 0,
+  retries_on_weekdays_only: Bool = false,
 }
 
 pub Policy is Json

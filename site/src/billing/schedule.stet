@@ -1,5 +1,5 @@
 // Chooses when to charge, remind and give notice, from nothing but what the console has been told.
-import ./calendar { Day }
+import ./calendar { Day, is_weekend, monday_after }
 import ./outages { days_up }
 import ./policy { Policy }
 import ./renewal { Attempt, Decline, Renewal }
@@ -11,6 +11,8 @@ pub type Wait =
   | gap(days_left: Int)
   | end_of_grace(day: Day, missed_payday: Day?)
   | saved_retry(day: Day)
+  | monday(day: Day, payday: Day?)
+  | end_of_grace_before_monday(day: Day, payday: Day?)
   | no_retries_left
 
 // A final notice names the day of cancellation, supposing no outage to come.
@@ -40,12 +42,26 @@ pub fn wait_after(
   if policy.saves_last_retry and is_last_retry { return :saved_retry(last_day) }
 
   if decline == :short_of_funds and policy.waits_for_payday and tried_on < payday {
-    return if payday <= last_day { :payday(payday) } else { :end_of_grace(last_day, payday) }
+    if payday > last_day { return :end_of_grace(last_day, payday) }
+    return weekend_wait(policy, max(payday, today), last_day, payday) else :payday(payday)
   }
 
   gap = if decline == :short_of_funds { policy.funds_gap } else { policy.hold_gap }
   days_left = gap - renewal.outages.working_days_since(answer.day, today)
-  if today + days_left <= last_day { :gap(days_left) } else { :end_of_grace(last_day, none) }
+  if today + days_left > last_day { return :end_of_grace(last_day, none) }
+  weekend_wait(policy, today + max(days_left, 0), last_day, none) else :gap(days_left)
+}
+
+// Returns none unless a weekend is in the way of a retry that would go on `day`. It never waits
+// past the last day of grace, since nobody may be canceled with a retry left.
+fn weekend_wait(policy: Policy, day: Day, last_day: Day, payday: Day?) -> Wait? {
+  if not (policy.retries_on_weekdays_only and is_weekend(day)) { return none }
+  monday = monday_after(day)
+  if monday <= last_day {
+    :monday(monday, payday)
+  } else {
+    :end_of_grace_before_monday(last_day, payday)
+  }
 }
 
 // A charge that never reached the bank isn't the subscriber's fault, so it doesn't use up a retry.
@@ -57,6 +73,9 @@ pub fn retries_used(renewal: Renewal) -> Int {
 pub spec fn declines_heard(renewal: Renewal) -> Int {
   renewal.attempts.count(it => it.answer is some(answer) and answer.outcome is :declined(_))
 }
+
+// The first weekend is June 5 and 6.
+pub spec fn is_saturday_or_sunday(day: Day) -> Bool { (day - 5) % 7 == 0 or (day - 6) % 7 == 0 }
 
 spec fn is_time_to_retry(
   renewal: Renewal,
@@ -73,6 +92,7 @@ spec fn is_time_to_retry(
   match decline {
     :expired_card | :closed_card => false
     _ if is_last_chance => true
+    _ if policy.retries_on_weekdays_only and is_saturday_or_sunday(today) => false
     _ if policy.saves_last_retry and declines_heard(renewal) == policy.retries => false
     :short_of_funds if policy.waits_for_payday and attempt.day < payday => today >= payday
     :short_of_funds => days_waited >= policy.funds_gap
@@ -85,7 +105,8 @@ pub fn charge_due(renewal: Renewal, policy: Policy, payday: Day, today: Day) -> 
   spec is_held = renewal.outages.is_down(today) and renewal.outages.is_down(today - 1)
   claim result is none or renewal.may_charge()
 
-  // A first charge, a resend and a new card wait only for an outage, whatever retries are left.
+  // A first charge, a resend and a new card wait only for an outage, whatever retries are left and
+  // whatever the day of the week.
   claim (result is not none)
     == (not is_held and match renewal.standing() {
       :due => true
@@ -112,6 +133,7 @@ fn retry_due(wait: Wait, today: Day) -> Occasion? {
     :payday(day) if day <= today => :payday
     :gap(days_left) if days_left <= 0 => :scheduled
     :end_of_grace(day, _) | :saved_retry(day) if day <= today => :last_chance
+    :end_of_grace_before_monday(day, _) if day <= today => :last_chance
     else => none
   }
 }

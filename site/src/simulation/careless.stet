@@ -1,7 +1,7 @@
 // A biller with no safeguards, which shows what they're worth. It has the same number of retries,
 // the same reminders and the same grace, but it takes every failure for a decline, timeouts
-// included, never notices an outage and gives no last call. Nothing that it does reaches the
-// console's books.
+// included, never notices an outage or a weekend, and gives no last call. Nothing that it does
+// reaches the console's books.
 import ../billing/calendar { Day }
 import ../billing/outages { Outages }
 import ../billing/policy { Policy }

@@ -26,11 +26,12 @@ test "the console harms none of the page's subscribers, however awkward the outa
   expect Comparison(Month(subscribers, extreme, outages)).console == []
 }
 
-test "the console harms none of them under any mix of the last call's settings" {
+test "the console harms none of them under any last call, with or without weekend retries" {
   mix = Policy {
     notice_days: each(0, 3),
     saves_last_retry: each(true, false),
     stretch_days: each(0, 7),
+    retries_on_weekdays_only: each(true, false),
   }
 
   outages = each(Outages.between(11, 17), Outages { bits: 0x5555_5554 })

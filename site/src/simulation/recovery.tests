@@ -115,6 +115,7 @@ test "each charge, reminder and day of grace is the model's, for the page's subs
     Policy {},
     Policy { retries: 5, hold_gap: 2, reminders: 5, reminder_gap: 3, grace_days: 14 },
     Policy { notice_days: 3, saves_last_retry: true, stretch_days: 7 },
+    Policy { retries: 4, retries_on_weekdays_only: true },
   )
   down = [4, 6, 11, 12, 13, 14, 20, 21, 30]
   for fate in fates(chosen, down) {

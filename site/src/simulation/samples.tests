@@ -11,6 +11,7 @@ import random { Rng }
 import ../billing/outages { Outages }
 import ../billing/policy { Policy }
 import ../model { outages_on }
+import ../world/population
 import ../world/subscriber { Habit, Luck, Plan, Subscriber, Trouble }
 import ./month { Month }
 import ./recovery { Recovery }
@@ -32,6 +33,14 @@ pub const six_subscribers: List<Subscriber> = [
 pub fn sample_month(outages: Outages = Outages {}) -> Month {
   Month(six_subscribers, Policy {}, outages)
 }
+
+// Follows one of the page's own subscribers.
+pub fn recovery_of(name: Str, chosen: Policy, down: [Int] = []) -> Recovery {
+  found = population.generate(population.usual_seed).first_where(it => it.name == name)
+  recovery.follow(found else panic("there's no such subscriber"), chosen, outages_on(down))
+}
+
+pub fn tries(followed: Recovery) -> List<Int> { followed.ledger.charges.map(it => it.day) }
 
 pub data HardCase { who: Subscriber, policy: Policy, down: List<Int> }
 
@@ -100,5 +109,6 @@ fn draw_policy(edit rng: Rng) -> Policy {
     notice_days: if rng.chance(0.5) { rng.between(1, 7) } else { 0 },
     saves_last_retry: rng.chance(0.5),
     stretch_days: if rng.chance(0.5) { rng.between(1, 7) } else { 0 },
+    retries_on_weekdays_only: rng.chance(0.5),
   }
 }

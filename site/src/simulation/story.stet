@@ -160,7 +160,18 @@ fn explain_wait(wait: Wait, today: Day) -> Text {
     :end_of_grace(day, some(payday)) =>
       "Payday, expected on {date(payday)}, would be too late. {brought_forward(day)}"
     :saved_retry(day) => "The last retry is saved for {date(day)}, when grace ends."
+    :monday(day, payday) => "{why_at_weekend(payday, today)} It waits for Monday, {date(day)}."
+    :end_of_grace_before_monday(day, payday) => why_at_weekend(payday, today)
+      + " Monday would be too late, so it goes on {date(day)}, when grace ends."
     :no_retries_left => "There are no retries left, so it will take a new card."
+  }
+}
+
+fn why_at_weekend(payday: Day?, today: Day) -> Text {
+  match payday {
+    none => "The next retry would fall on a weekend."
+    some(day) if day <= today => "Payday has come since, but the retry would fall on a weekend."
+    some(day) => "Payday is expected on {date(day)}, so the retry would fall on a weekend."
   }
 }
 

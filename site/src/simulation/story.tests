@@ -1,6 +1,6 @@
 import ../billing/outages { Outages }
 import ../billing/policy { Policy }
-import ../model { Fate, fate_of }
+import ../model { Fate, fate_of, weekends }
 import ../world/subscriber { Luck, Subscriber }
 import ./samples { hard_cases, sample_month }
 
@@ -161,6 +161,28 @@ test "a decline names the day of the next retry, unless a surprise comes first" 
       tries = foreseen.charges.filter(it => it.outcome != :not_received and not it.is_new_card)
       next = tries.get(i + 1)?.day
       expect day_promised(line) == if next == line.day { none } else { next }
+    }
+  }
+}
+
+test "a decline says that a retry waits for Monday just when a weekend puts it off" (seed: u16) {
+  for case in hard_cases(seed) {
+    (lines, chosen) = (tell(case.follow()), case.policy)
+    new_card_on = lines.first_where(it => it.title == "New card on file")?.day else 99
+    tries = fate_of(case.who, chosen, case.down).charges.filter(it => it.outcome is :declined(_))
+    for i, line in lines.filter(it => it.title.ends_with("declined") and it.day < new_card_on) {
+      planned = match tries[i].outcome {
+        :declined(:bank_hold) => line.day + chosen.hold_gap
+        _ if chosen.waits_for_payday and tries[i].day < case.who.payday() =>
+          max(case.who.payday(), line.day)
+        else => line.day + chosen.funds_gap
+      }
+
+      next = day_promised(line) else line.day
+      is_put_off = weekends.has(planned) and next > planned and not weekends.has(next)
+      is_saved = chosen.saves_last_retry and i + 1 == chosen.retries
+      expect line.detail.contains("waits for Monday") == (is_put_off and not is_saved)
+      if line.detail.contains("waits for Monday") { expect weekends.has(next - 1) }
     }
   }
 }

@@ -1,0 +1,114 @@
+// Retrying on weekdays only. The names and figures here are the owner's, except for Gus's.
+import ./billing/outages { Outages }
+import ./billing/policy { Policy }
+import ./model { weekends }
+import ./simulation/careless
+import ./simulation/forecast { Forecast }
+import ./simulation/month { Month }
+import ./simulation/recovery { Recovery, follow }
+import ./simulation/samples { recovery_of, tries }
+import ./simulation/story
+import ./world/population
+import ./world/subscriber { Luck, Subscriber }
+
+const weekdays_only = Policy { retries_on_weekdays_only: true }
+
+fn said_of_declines(followed: Recovery) -> List<Text> {
+  story.tell(followed).filter(it => it.title.ends_with("declined")).map(it => it.detail)
+}
+
+fn retry_days(chosen: Policy) -> List<Int> {
+  month = Month(population.generate(population.usual_seed), chosen, Outages {})
+  month.recoveries
+    .flat_map(it => it.journal)
+    .filter(it => it.event is :charged(:payday | :scheduled | :last_chance, _))
+    .map(it => it.day)
+}
+
+test "under the starting policy, 158 of the 488 retries go on a weekend" {
+  days = retry_days(Policy {})
+  expect days.size == 488 and days.count(day => weekends.has(day)) == 158
+}
+
+test "a Saturday's retry waits for Monday, but its reminder doesn't" {
+  before = recovery_of("Hana Osei", Policy {})
+  expect tries(before) == [10, 11, 12] and before.renewal.canceled_on == 17
+  hana = recovery_of("Hana Osei", weekdays_only)
+  expect tries(hana) == [10, 11, 14] and hana.stage_on(14) == :recovered
+  expect hana.reminders == [12] and Forecast.of([hana]).costs == 3.42
+}
+
+test "the gap counts from the retry as it really went" {
+  yusuf = recovery_of("Yusuf Osei", weekdays_only)
+  expect tries(yusuf) == [18, 21, 22]
+  expect yusuf.stage_on(21) == :bank_hold and yusuf.stage_on(22) == :recovered
+}
+
+test "a payday retry waits for Monday, while grace runs on" {
+  julia = recovery_of("Julia Park", weekdays_only)
+  expect tries(julia) == [3, 7] and julia.grace_left_on(6) == 4 and julia.stage_on(7) == :recovered
+  expect Forecast.of([julia]).costs == 3.32
+  expect said_of_declines(julia) == [
+    "The account is short of funds. Payday is expected on June 5, so the retry would fall on a weekend. It waits for Monday, June 7.",
+  ]
+}
+
+test "first charges, resends, new cards and notices go at weekends" {
+  nikhil = recovery_of("Nikhil Mendoza", weekdays_only)
+  expect tries(nikhil) == [5, 7] and nikhil.renewal.paid_on() == 7
+  noor = recovery_of("Noor Larsen", weekdays_only)
+  expect noor.ledger.charges[0].outcome == :not_received and noor.renewal.paid_on() == 5
+  paloma = recovery_of("Paloma Mbeki", weekdays_only)
+  expect paloma.renewal.card == 1 and paloma.renewal.paid_on() == 6
+  expect recovery_of("Quinn Farah", Policy { ..weekdays_only, notice_days: 3 }).notice?.sent_on == 5
+}
+
+test "a retry that an outage held until a Saturday waits for Monday" {
+  down = [11, 12, 13, 14, 15, 16, 17, 18]
+  expect tries(recovery_of("Quinn Moreau", Policy {}, down)) == [7, 19]
+  quinn = recovery_of("Quinn Moreau", weekdays_only, down)
+  expect tries(quinn) == [7, 21] and quinn.renewal.paid_on() == 21
+  expect Forecast.of([quinn]).costs == 4.36
+}
+
+// He's due on Thursday, June 3, and has the money on Saturday.
+const gus = Subscriber {
+  id: 0,
+  name: "Gus",
+  renews_on: 3,
+  days_to_payday: 2,
+  luck: Luck { trouble: :short_of_funds(2) },
+}
+
+test "if grace ends before Monday, the retry goes on its last day, so that nobody loses it" {
+  grace_days = each(2, 3)
+  followed = follow(gus, Policy { ..weekdays_only, grace_days }, Outages {})
+  expect tries(followed) == [3, 3 + grace_days] and followed.stage_on(6) == :recovered
+  expect said_of_declines(followed)[0]
+    .ends_with("Monday would be too late, so it goes on June {3 + grace_days}, when grace ends.")
+}
+
+test "a saved retry, or one that's brought forward, goes on a last day of grace at the weekend" {
+  chosen = Policy { ..weekdays_only, retries: 1, grace_days: 3 }
+  expect tries(follow(gus, Policy { ..chosen, saves_last_retry: true }, Outages {})) == [3, 6]
+  expect tries(follow(Subscriber { ..gus, days_to_payday: 9 }, chosen, Outages {})) == [3, 6]
+}
+
+test "a retry waits for Monday after all, if an outage has moved the end of grace that far" {
+  followed = follow(gus, Policy { ..weekdays_only, grace_days: 3 }, Outages.between(4, 4))
+  expect tries(followed) == [3, 7]
+}
+
+test "a decline that's heard at the weekend, after payday, waits for Monday" {
+  luck = Luck { ..gus.luck, first_charge_times_out: true, timeouts_arrive: true, lookup_days: 2 }
+  followed = follow(Subscriber { ..gus, days_to_payday: 1, luck }, weekdays_only, Outages {})
+  expect tries(followed) == [3, 7]
+  expect said_of_declines(followed)[0].ends_with(
+    "Payday has come since, but the retry would fall on a weekend. It waits for Monday, June 7."
+  )
+}
+
+test "the careless biller ignores the switch" (who: Subscriber, chosen: Policy, down: Outages) {
+  expect careless.follow(who, Policy { ..chosen, retries_on_weekdays_only: true }, down)
+    == careless.follow(who, Policy { ..chosen, retries_on_weekdays_only: false }, down)
+}
