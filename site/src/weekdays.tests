@@ -1,4 +1,5 @@
 // Retrying on weekdays only. The names and figures here are the owner's, except for Gus's.
+import test_tabs { css, open_blank_tab, open_tab, wait }
 import ./billing/outages { Outages }
 import ./billing/policy { Policy }
 import ./model { weekends }
@@ -8,9 +9,13 @@ import ./simulation/month { Month }
 import ./simulation/recovery { Recovery, follow }
 import ./simulation/samples { recovery_of, tries }
 import ./simulation/story
+import ./views/driver { date_shown, expect_board_on, inject, search }
 import ./world/population
 import ./world/subscriber { Luck, Subscriber }
 
+with test_tabs
+
+const switch_title = "Retry on weekdays only"
 const weekdays_only = Policy { retries_on_weekdays_only: true }
 
 fn said_of_declines(followed: Recovery) -> List<Text> {
@@ -111,4 +116,85 @@ test "a decline that's heard at the weekend, after payday, waits for Monday" {
 test "the careless biller ignores the switch" (who: Subscriber, chosen: Policy, down: Outages) {
   expect careless.follow(who, Policy { ..chosen, retries_on_weekdays_only: true }, down)
     == careless.follow(who, Policy { ..chosen, retries_on_weekdays_only: false }, down)
+}
+
+test "a fresh page has the switch off, the same figures as before, and June 1's day of the week" {
+  tab = open_tab("/")
+  expect not tab.is_checked(switch_title)
+  expect tab.is_visible("$79,842") and tab.is_visible("313 canceled, $3,237 in costs")
+  expect tab.texts(css(".weekdays-only p"))[0].starts_with("June 1 is a Tuesday.")
+}
+
+test "a timeline and By failure say that a retry waits for Monday" {
+  tab = open_tab("/")
+  tab.click(switch_title)
+  expect tab.texts(css(".failure.stage-bank_hold small")) == [
+    "Retried up to 2 times, 1 day apart. Sooner if grace is ending. A weekend's retry waits for Monday, unless grace ends first.",
+  ]
+  search(tab, "Hana Osei")
+  tab.click("Hana Osei")
+  expect tab.texts(css(".past .when")) == ["June 10", "June 11", "June 12", "June 14"]
+  expect tab.texts(css(".past .stage-bank_hold p")) == [
+    "The bank has a temporary hold on the card. A retry is planned in 1 day.",
+    "The bank has a temporary hold on the card. The next retry would fall on a weekend. It waits for Monday, June 14.",
+  ]
+  expect tab.texts(css(".standing dd"))[..2] == ["Recovered", "3"]
+}
+
+test "Grace left runs down while a retry waits" {
+  tab = open_tab("/")
+  tab.click(switch_title)
+  tab.type("Day shown", "6")
+  search(tab, "Julia Park")
+  tab.click("Julia Park")
+  expect tab.texts(css(".standing dd")) == ["Short of funds", "1", "4 of 7"]
+}
+
+test "with no wait for payday, the switch earns what it showed, and an outage harms nobody" {
+  tab = open_tab("/")
+  tab.click("Wait for payday if funds are short")
+  wait(1s)
+  offer = css(".weekdays-only .flip-gain")
+  expect tab.is_visible("$79,115") and tab.texts(offer) == ["+$647"]
+  expect tab.texts(css(".earnings p"))[2].starts_with("339 canceled,")
+
+  tab.click(switch_title)
+  wait(1s)
+  expect tab.is_visible("$79,762") and tab.is_visible("315 canceled, $3,309 in costs")
+  expect tab.count(offer) == 0
+  expect_board_on(tab, 18, Policy { ..weekdays_only, waits_for_payday: false })
+
+  inject(tab, 11, 17)
+  tab.type("Day shown", "40")
+  expect tab.is_visible("$79,407") and tab.is_visible("270 canceled, $5,079 in costs")
+  expect date_shown(tab) == "July 10"
+  expect tab.texts(css(".harms dl div:first-child dd")) == ["0", "0", "0", "0", "0"]
+}
+
+test "a policy saved earlier opens with the switch off, and it's remembered, reset and undone" {
+  tab = open_blank_tab()
+  tab.store(
+    :local,
+    "policy",
+    `{"retries":2,"waits_for_payday":true,"funds_gap":2,"hold_gap":1,"reminders":2,"reminder_gap":2,"grace_days":7,"notice_days":3,"saves_last_retry":false,"stretch_days":0}`,
+  )
+
+  tab.visit("/")
+  expect tab.value("Final notice") == "3" and not tab.is_checked(switch_title)
+  tab.click(switch_title)
+  tab.reload()
+  expect tab.is_checked(switch_title)
+  tab.click("Reset policy")
+  expect not tab.is_checked(switch_title)
+  tab.click("Undo")
+  expect tab.value("Final notice") == "3" and tab.is_checked(switch_title)
+}
+
+test "Undo leaves the switch on if it's been turned on since" {
+  tab = open_tab("/")
+  tab.type("Final notice", "3")
+  tab.click("Reset policy")
+  tab.click(switch_title)
+  tab.click("Undo")
+  expect tab.value("Final notice") == "3" and tab.is_checked(switch_title)
 }

@@ -83,15 +83,17 @@ pub fn Policy.turned(self, knob: Knob, value: Int) -> Policy {
 }
 
 // The choices in a policy that are either on or off.
-pub table Switch   | title: Str {
-  waits_for_payday | "Wait for payday if funds are short"
-  saves_last_retry | "Save the last retry"
+pub table Switch           | title: Str {
+  waits_for_payday         | "Wait for payday if funds are short"
+  saves_last_retry         | "Save the last retry"
+  retries_on_weekdays_only | "Retry on weekdays only"
 }
 
 pub fn Policy.is_on(self, switch: Switch) -> Bool {
   match switch {
     :waits_for_payday => @waits_for_payday
     :saves_last_retry => @saves_last_retry
+    :retries_on_weekdays_only => @retries_on_weekdays_only
   }
 }
 
@@ -104,6 +106,7 @@ pub fn Policy.switched(self, switch: Switch, is_on: Bool) -> Policy {
   match switch {
     :waits_for_payday => Policy { ..self, waits_for_payday: is_on }
     :saves_last_retry => Policy { ..self, saves_last_retry: is_on }
+    :retries_on_weekdays_only => Policy { ..self, retries_on_weekdays_only: is_on }
   }
 }
 

@@ -13,9 +13,10 @@ pub fn failure_name(failure: Stage) -> Text {
 pub fn treatment(failure: Stage, policy: Policy) -> Text {
   asks = policy.reminders > 0 or policy.notice_days > 0
   match failure {
-    :short_of_funds =>
-      retried(policy, policy.funds_gap, policy.waits_for_payday) + stretched(policy)
-    :bank_hold => retried(policy, policy.hold_gap, false)
+    :short_of_funds => retried(policy, policy.funds_gap, policy.waits_for_payday)
+      + at_weekends(policy)
+      + stretched(policy)
+    :bank_hold => retried(policy, policy.hold_gap, false) + at_weekends(policy)
     :expired_card if asks => "Never retried. Awaits a reissue, or a new card."
     :expired_card => "Never retried. Awaits a reissue."
     :closed_card if asks => "Never retried. Asks for a new card."
@@ -35,6 +36,12 @@ fn retried(policy: Policy, gap: Int, waits_for_payday: Bool) -> Text {
   if policy.retries == 1 { return "Retried once, on the last day of grace." }
   "Retried {timing(policy.retries - 1, gap, waits_for_payday)}, or sooner if grace is ending. "
     + "One more retry is saved for the last day of grace."
+}
+
+fn at_weekends(policy: Policy) -> Text {
+  if not policy.retries_on_weekdays_only or policy.retries == 0 { return "" }
+  if policy.saves_last_retry and policy.retries == 1 { return " That may be at a weekend." }
+  " A weekend's retry waits for Monday, unless grace ends first."
 }
 
 fn stretched(policy: Policy) -> Text {
@@ -88,4 +95,19 @@ test "a retry that's saved isn't counted among those that go at intervals" {
   expect treatment(failure, Policy { ..saving, retries: 1 })
     == "Retried once, on the last day of grace."
   expect treatment(failure, Policy { ..saving, retries: 0 }) == "Not retried, under this policy."
+}
+
+test "the wait for Monday is mentioned just where a retry can wait" {
+  weekdays = Policy { retries_on_weekdays_only: true }
+  saving = Policy { ..weekdays, saves_last_retry: true }
+  waits = "A weekend's retry waits for Monday, unless grace ends first."
+  failure = each(Stage.short_of_funds, Stage.bank_hold)
+  expect treatment(failure, weekdays) == "{treatment(failure, Policy {})} {waits}"
+  expect treatment(failure, saving).ends_with("saved for the last day of grace. {waits}")
+  expect treatment(failure, Policy { ..saving, retries: 1 })
+    == "Retried once, on the last day of grace. That may be at a weekend."
+  expect treatment(failure, Policy { ..weekdays, retries: 0 }) == "Not retried, under this policy."
+  for other in [Stage.expired_card, :closed_card, :unknown, :held] {
+    expect treatment(other, weekdays) == treatment(other, Policy {})
+  }
 }

@@ -26,6 +26,7 @@ pub view PolicyPanel() {
     for knob in Knob.all.filter(it => not it.is_last_call()) {
       <Slider knob={knob}/>
       if knob == :retries { <Toggle switch={:waits_for_payday}/> }
+      if knob == :hold_gap { <WeekdaysOnly/> }
     }
     <div class="last-call" role="group" aria-labelledby="last-call">
       <h3 id="last-call">"Last call"</h3>
@@ -80,6 +81,15 @@ view Slider(knob: Knob) {
       value={@setting}
       on.input={settings.turn(knob, value)}
     />
+  </div>
+}
+
+view WeekdaysOnly() {
+  <div class="weekdays-only">
+    <Toggle switch={:retries_on_weekdays_only}/>
+    <p class="muted small-print">
+      "June 1 is a Tuesday. A retry waits for Monday, but never past the last day of grace."
+    </p>
   </div>
 }
 
