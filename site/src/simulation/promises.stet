@@ -2,7 +2,7 @@
 import ../billing/calendar { Day }
 import ../billing/policy { Policy }
 import ../billing/renewal { Answer, Attempt, Decline, Renewal }
-import ../billing/schedule { Notice }
+import ../billing/schedule { Notice, is_saturday_or_sunday }
 import ../world/processor { Charge }
 import ../world/subscriber { Subscriber }
 import ./recovery { Entry, Recovery }
@@ -53,6 +53,14 @@ pub spec fn could_be_retried(charges: [Charge], policy: Policy, day: Day) -> Boo
   latest = charges.last() else return false
   may_yet_work = latest.outcome is :declined(:short_of_funds) | :declined(:bank_hold)
   may_yet_work and latest.day < day and tries_used(charges) <= policy.retries
+}
+
+// A retry is a charge on the card that was just declined, so neither a resend nor a new card is
+// one.
+pub spec fn is_weekend_retry(previous: Charge, charge: Charge) -> Bool {
+  previous.outcome is :declined(_)
+    and previous.card == charge.card
+    and is_saturday_or_sunday(charge.day)
 }
 
 // The grace that someone is owed once they've been declined.

@@ -8,7 +8,8 @@ import ../world/processor { Charge, Ledger }
 import ../world/subscriber { CardSource, Subscriber, max_lookup_days }
 import ./promises {
   agrees, bears_out, could_be_retried, grace_owed, has_one_day_left, is_paid_by, is_unknown_on,
-  leaves_dead_cards_alone, payments, tries_used, waits_for_each_outcome, was_taken_on,
+  is_weekend_retry, leaves_dead_cards_alone, payments, tries_used, waits_for_each_outcome,
+  was_taken_on,
 }
 import ./stage { Stage, stage_for }
 
@@ -132,6 +133,13 @@ pub type Recovery {
   claim if @is_saving_a_retry() and @ledger.charges.last() is some(latest) and latest.card == 0 {
     tries = tries_used(@ledger.charges) + if latest.outcome == :not_received { 1 } else { 0 }
     tries <= @policy.retries or has_one_day_left(@renewal, latest.day)
+  }
+  // On weekdays only, nobody is surprised by a retry at a weekend unless it's their last chance.
+  claim every i in 1..@ledger.charges.size {
+    if @policy.retries_on_weekdays_only
+        and is_weekend_retry(@ledger.charges[i - 1], @ledger.charges[i]) {
+      has_one_day_left(@renewal, @ledger.charges[i].day)
+    }
   }
   claim @renewal.is_settled() or @is_on_course()
   // The dots and figures come from the stages, and each is true of its day.
