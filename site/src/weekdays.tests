@@ -1,4 +1,5 @@
-// Retrying on weekdays only. The names and figures here are the owner's, except for Gus's.
+// Retrying on weekdays only. Gus and the count of last chances aside, the names and figures here
+// are the owner's.
 import test_tabs { css, open_blank_tab, open_tab, wait }
 import ./billing/outages { Outages }
 import ./billing/policy { Policy }
@@ -30,9 +31,10 @@ fn retry_days(chosen: Policy) -> List<Int> {
     .map(it => it.day)
 }
 
-test "under the starting policy, 158 of the 488 retries go on a weekend" {
-  days = retry_days(Policy {})
-  expect days.size == 488 and days.count(day => weekends.has(day)) == 158
+test "158 of the 488 retries go on a weekend, and the switch leaves 40 last chances there" {
+  (before, after) = (retry_days(Policy {}), retry_days(weekdays_only))
+  expect before.size == 488 and before.count(day => weekends.has(day)) == 158
+  expect after.size == 458 and after.count(day => weekends.has(day)) == 40
 }
 
 test "a Saturday's retry waits for Monday, but its reminder doesn't" {
@@ -197,4 +199,17 @@ test "Undo leaves the switch on if it's been turned on since" {
   tab.click(switch_title)
   tab.click("Undo")
   expect tab.value("Final notice") == "3" and tab.is_checked(switch_title)
+}
+
+test "with the most retries and grace after a month's outage, July's weekends are kept too" {
+  tab = open_tab("/")
+  tab.click(switch_title)
+  tab.type("Retries", "6")
+  tab.type("Grace period", "21")
+  tab.type("Stretch to payday", "7")
+  inject(tab, 1, 30)
+  tab.type("Day shown", "61")
+  longest = Policy { ..weekdays_only, retries: 6, grace_days: 21, stretch_days: 7 }
+  expect_board_on(tab, 61, longest, List.filled_by(30, i => i + 1))
+  expect tab.texts(css(".harms dl div:first-child dd")) == ["0", "0", "0", "0", "0"]
 }
