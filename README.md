@@ -8,7 +8,7 @@ A subscription billing console that chooses when to retry each declined renewal,
 
 ## A question for the owner
 
-**Should a retry go at a weekend if grace ends before Monday?** For now it does, on the last day of grace, even with Retry on weekdays only. Waiting would cancel someone with a retry unused, which rules 9 and 14 forbid, and the ticket keeps grace running at weekends. To have no weekend retries at all, either those two rules have to give way, or grace has to run on to Monday.
+**Should a retry go at a weekend if grace ends before Monday?** For now it does, on the last day of grace, even with Retry on weekdays only. Waiting would cancel someone with a retry unused, which rules 9 and 14 forbid, and the ticket keeps grace running at weekends. Under the starting policy, that leaves 40 retries on a weekend, down from 158. To have none, either those two rules have to give way, or grace has to run on to Monday.
 
 ## Using it
 
@@ -73,12 +73,14 @@ These are **proved** for every subscriber, policy and pattern of outages, in [re
 13. A final notice goes only if that setting is on, and only to someone who's been declined, hasn't paid and has no outcome unknown. No reminder goes on its day or after.
 14. With Save the last retry on and Retries above 0, nobody who's short of funds or on hold is canceled unless their card was tried with just one day of grace left.
 15. Everyone's grace is the grace period, except for those whom Stretch to payday covers. Once they've been declined, theirs is the days from their due day to their expected payday.
+16. With Retry on weekdays only, no retry goes on a Saturday or a Sunday unless just one day of grace is left.
+17. A first charge, a resend or a charge on a new card is never held back for a weekend. Once the earlier outcome is known, only an outage holds one.
 
 These are proved too, **up to a point:**
 
 | What's proved | Where the proof stops |
 |-|-|
-| The [schedule](site/src/billing/schedule.stet) calls for a charge, a reminder or a final notice on just the days that the policy says, and leaves outages out of each gap. | That's about one day's answer. The dates over a whole renewal are only tested. |
+| The [schedule](site/src/billing/schedule.stet) calls for a charge, a reminder or a final notice on just the days that the policy says, and leaves outages out of each gap. A retry that has waited out a weekend is called for on Monday, unless an outage holds it. | That's about one day's answer. The dates over a whole renewal are only tested. |
 | A [month](site/src/simulation/month.stet) follows each of its subscribers to the end, under its own policy and outages. | That the page gives it what the controls say is only tested. |
 | The ledger and the date of cancellation [bear out](site/src/simulation/promises.stet) a renewal's status on any day. The [tallies](site/src/simulation/tally.stet) have the right count and amount for each status, and each dot has its subscriber's status. | From an outage's second day, the claim lets a declined renewal show either its decline or "Held by outage". Which it shows is only tested, as are the totals across statuses, and that everyone gets a dot. |
 | A renewal that's due [has a failure](site/src/simulation/reports.stet) just when it isn't known to have been paid on time. | Which failure it's given is only tested, as is what the tables and their filters make of it. |
@@ -91,7 +93,7 @@ These are **only tested:**
 
 - Someone with card trouble who would have been recovered with no outage is also recovered with one. The page also **checks this as it runs,** and counts anyone who's lost by the day shown as "Canceled by outage".
 - The date of every charge, reminder, notice and day of grace. They're compared with a [separate model](site/src/model.tests) on generated subscribers, policies and outages. A [shorter one](site/src/calm_model.tests) checks each ending when there's no outage.
-- What a timeline says about grace, about a notice, and about the day of the next retry. That day is kept unless an outage or a new card comes first.
+- What a timeline says about grace, about a notice, and about the day of the next retry, including a wait for Monday. That day is kept unless an outage or a new card comes first.
 - How the made-up banks and people behave, such as when a new card turns up, and all that the careless biller does.
 - The list of final notices and its counts, the rest of the tables' rows, and all that the page draws. Page tests read it back, and compare its figures with the model.
 
