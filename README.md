@@ -56,7 +56,7 @@ Final notices lists those who've been sent one by the day shown, newest first, a
 
 ## The rules
 
-These are **proved** for every subscriber, policy and pattern of outages, in [renewal.stet](site/src/billing/renewal.stet) and [recovery.stet](site/src/simulation/recovery.stet). Those about charges are proved of the simulated processor's ledger, and not just of what the console believes.
+These are **proved** for every subscriber, policy and pattern of outages, in [renewal.stet](site/src/billing/renewal.stet) and [recovery.stet](site/src/simulation/recovery.stet). Those about charges are proved of what the simulated processor really did, and not just of what the console believes.
 
 1. Nobody is charged twice for the period.
 2. No charge is sent while the outcome of an earlier one is unknown.
@@ -73,26 +73,26 @@ These are **proved** for every subscriber, policy and pattern of outages, in [re
 13. A final notice goes only if that setting is on, and only to someone who's been declined, hasn't paid and has no outcome unknown. No reminder goes on its day or after.
 14. With Save the last retry on and Retries above 0, nobody who's short of funds or on hold is canceled unless their card was tried with just one day of grace left.
 15. Everyone's grace is the grace period, except for those whom Stretch to payday covers. Once they've been declined, theirs is the days from their due day to their expected payday.
-16. With Retry on weekdays only, no retry goes on a Saturday or a Sunday unless just one day of grace is left.
+16. With Retry on weekdays only, no retry goes on a Saturday or a Sunday unless just one day of grace is left. A retry that never arrived can still be resent at a weekend, however much grace is left.
 17. A first charge, a resend or a charge on a new card is never held back for a weekend. Once the earlier outcome is known, only an outage holds one.
 
 These are proved too, **up to a point:**
 
 | What's proved | Where the proof stops |
 |-|-|
-| The [schedule](site/src/billing/schedule.stet) calls for a charge, a reminder or a final notice on just the days that the policy says, and leaves outages out of each gap. A retry that has waited out a weekend is called for on Monday, unless an outage holds it. | That's about one day's answer. The dates over a whole renewal are only tested. |
+| The [schedule](site/src/billing/schedule.stet) calls for a charge, a reminder or a final notice on just the days that the policy says, and leaves outages out of each gap. The gap to a retry counts from the day on which the last decline was heard. A retry that has waited out a weekend is called for on Monday, unless an outage holds it. | That's proved of one day at a time. The dates over a whole renewal are only tested. |
 | A [month](site/src/simulation/month.stet) follows each of its subscribers to the end, under its own policy and outages. | That the page gives it what the controls say is only tested. |
-| The ledger and the date of cancellation [bear out](site/src/simulation/promises.stet) a renewal's status on any day. The [tallies](site/src/simulation/tally.stet) have the right count and amount for each status, and each dot has its subscriber's status. | From an outage's second day, the claim lets a declined renewal show either its decline or "Held by outage". Which it shows is only tested, as are the totals across statuses, and that everyone gets a dot. |
-| A renewal that's due [has a failure](site/src/simulation/reports.stet) just when it isn't known to have been paid on time. | Which failure it's given is only tested, as is what the tables and their filters make of it. |
-| The journal behind a timeline has each charge, answer, reminder, final notice and cancellation on its real day, and makes none up. | Its other entries, such as a stretch of grace, and the sentences that tell it, are only tested. |
-| The [forecast](site/src/simulation/forecast.stet) is only given settled renewals. It collects just what the processor took, and counts just those who were canceled. Someone who pays adds the cost of their charges, their reminders, any notice and the days until their money was taken, and of no day after that. | What the canceled cost is only tested, as is the month's total of costs. |
+| On any day, a renewal's [status](site/src/simulation/promises.stet) agrees with its real charges and its date of cancellation. The [tallies](site/src/simulation/tally.stet) have the right count and amount for each status, and each dot has its subscriber's status. | From an outage's second day, whether a declined renewal shows its decline or "Held by outage" is only tested. So are the totals across statuses, such as "In recovery", and that everyone gets a dot. |
+| A renewal that's due [counts as a failure](site/src/simulation/reports.stet) unless it's known to have been paid on time, and then it doesn't. | Which kind of failure it's given is only tested, as is what the tables and their filters make of it. |
+| The record that a timeline is written from has each charge, answer, reminder, final notice and cancellation on its real day, and makes none up. | Whether a charge is called a retry or a resend is only tested. So are the other entries, such as a stretch of grace, and all of the wording. |
+| The [forecast](site/src/simulation/forecast.stet) collects just what the processor took, and counts just those who were canceled. Someone who pays costs just their charges, their reminders, any notice and the days until their money was taken. | The cost of someone who's canceled is only tested. So are the month's total of costs, and the net revenue. |
 | The [advice](site/src/simulation/what_if.stet) picks the setting that gains most, whenever one that it tried gains anything. | Trying each setting, and working out its gain, are only tested, as is the gain beside a switch. |
 | The console's [audit](site/src/simulation/comparison.stet) reads everyone's real charges and days of grace, and reports anyone who's canceled but would have paid with no outage. | How it spots the other four harms is only tested, as are the counts that Safeguards shows. |
 
 These are **only tested:**
 
 - Someone with card trouble who would have been recovered with no outage is also recovered with one. The page also **checks this as it runs,** and counts anyone who's lost by the day shown as "Canceled by outage".
-- The date of every charge, reminder, notice and day of grace. They're compared with a [separate model](site/src/model.tests) on generated subscribers, policies and outages. A [shorter one](site/src/calm_model.tests) checks each ending when there's no outage.
+- The date of every charge, reminder, notice and day of grace, and how soon an unknown outcome is resolved, even at a weekend. They're compared with a [separate model](site/src/model.tests) on generated subscribers, policies and outages. A [shorter one](site/src/calm_model.tests) checks each ending when there's no outage.
 - What a timeline says about grace, about a notice, and about the day of the next retry, including a wait for Monday. That day is kept unless an outage or a new card comes first.
 - How the made-up banks and people behave, such as when a new card turns up, and all that the careless biller does.
 - The list of final notices and its counts, the rest of the tables' rows, and all that the page draws. Page tests read it back, and compare its figures with the model.
