@@ -94,6 +94,20 @@ test "those who paid as an outage began stop being failures when it ends" {
   expect standing_on(tab, 18) == ["–", "Paid on time"]
 }
 
+test "a renewal that's due as an outage begins is blamed on it, until more is known" {
+  tab = open_tab("/")
+  tab.click("Outage on June 15")
+  for (name, failure, status) in [
+    ("Bruno Gupta", "Outage", "Recovered"),
+    ("Ivan Cho", "Short of funds", "Short of funds"),
+    ("Rafael Gupta", "–", "Paid on time"),
+  ] {
+    search(tab, name)
+    expect standing_on(tab, 15) == ["Outage", "Outcome unknown"]
+    expect standing_on(tab, 16) == [failure, status]
+  }
+}
+
 test "a retry that took the money as an outage began ends the days past due" {
   tab = open_tab("/")
   inject(tab, 11, 17)

@@ -45,6 +45,29 @@ test "every failure's row matches the model after an outage" {
   }
 }
 
+// Reads how many have failed under Outage, and how many under Timeout.
+fn outages_and_timeouts_on(tab: BrowserTab, day: Int) -> (Text, Text) {
+  tab.type("Day shown", "{day}")
+  (cells(tab, 5, 6)[1], cells(tab, 4, 6)[1])
+}
+
+test "the failures of a one-day outage are under Outage, which leads to them" {
+  tab = open_tab("/")
+  tab.click("Outage on June 15")
+  expect outages_and_timeouts_on(tab, 15) == ("105", "14")
+  expect outages_and_timeouts_on(tab, 16) == ("59", "15")
+  expect outages_and_timeouts_on(tab, 40) == ("40", "36")
+  tab.click("Outage")
+  expect tab.is_visible("1–10 of 40")
+}
+
+test "the failures of a long outage's first day are under Outage with the rest" {
+  tab = open_tab("/")
+  expect outages_and_timeouts_on(tab, 40) == ("0", "37")
+  inject(tab, 11, 17)
+  expect outages_and_timeouts_on(tab, 40) == ("565", "32")
+}
+
 test "each day so far has a row, newest first, which leads to its subscribers" {
   tab = open_tab("/")
   tab.type("Day shown", "10")
