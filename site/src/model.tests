@@ -14,6 +14,7 @@ pub data Warning { day: Int, names: Int }
 
 pub data Fate {
   subscriber: Subscriber,
+  is_due_in_outage: Bool,
   ends_on: Int,
   is_paid: Bool,
   charges: List<Sent>,
@@ -66,11 +67,8 @@ pub fn Fate.stage_on(self, day: Int) -> Stage {
 
 pub fn Fate.failure_by(self, day: Int) -> Stage? {
   if day < @subscriber.renews_on or @is_on_time_by(day) { return none }
-  if day >= (declined_on(@charges) else far_off) {
-    @trouble()
-  } else {
-    @stage_on(@subscriber.renews_on)
-  }
+  if day >= (declined_on(@charges) else far_off) { return @trouble() }
+  if @is_due_in_outage { :held } else { :unknown }
 }
 
 fn Fate.trouble(self) -> Stage {
@@ -120,6 +118,7 @@ pub fn fate_of(subscriber: Subscriber, policy: Policy, down: [Int]) -> Fate {
 
   Fate {
     subscriber,
+    is_due_in_outage: down.has(subscriber.renews_on),
     ends_on,
     is_paid: paid_on(charges) is not none,
     charges,

@@ -97,6 +97,23 @@ pub spec fn bears_out(recovery: Recovery, stage: Stage, day: Day) -> Bool {
   }
 }
 
+// Says whether this is what a failed renewal should be blamed on, by the end of that day. `:held`
+// stands for an outage, and `:unknown` for a timeout.
+pub spec fn is_to_blame(recovery: Recovery, failure: Stage, day: Day) -> Bool {
+  (charges, due) = (recovery.ledger.charges, recovery.subscriber.renews_on)
+  is_declined = any reason: Decline { is_declined_by(charges, day, reason) }
+  was_down = recovery.renewal.outages.is_down(due)
+  match failure {
+    :held => not is_declined and was_down
+    :unknown => not is_declined and not was_down and any it in charges { is_unknown_on(it, due) }
+    :short_of_funds => is_declined_by(charges, day, :short_of_funds)
+    :bank_hold => is_declined_by(charges, day, :bank_hold)
+    :expired_card => is_declined_by(charges, day, :expired_card)
+    :closed_card => is_declined_by(charges, day, :closed_card)
+    :paid | :recovered | :canceled | :upcoming => false
+  }
+}
+
 // A payment dates from the day on which its charge was sent, whenever the console hears of it.
 pub spec fn was_taken_on(charges: [Charge], day: Day) -> Bool {
   any it in charges { it.outcome == :approved and it.day == day }

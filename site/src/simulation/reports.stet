@@ -4,7 +4,7 @@ import ../billing/calendar { Day, days_in_month }
 import ../billing/renewal { Answer }
 import ../world/subscriber { Usd }
 import ./month { Month }
-import ./promises { is_paid_by, was_taken_on }
+import ./promises { is_paid_by, is_to_blame, was_taken_on }
 import ./recovery { Recovery }
 import ./stage { Stage, open_stages, stage_for }
 import ./tally { Tally }
@@ -110,6 +110,10 @@ fn failure_of(recovery: Recovery, today: Day) -> Stage? {
   spec due = recovery.subscriber.renews_on
   claim if recovery.is_finished() {
     (result is none) == (today < due or (is_paid_by(charges, today) and was_taken_on(charges, due)))
+  }
+
+  claim if recovery.is_finished() and result is some(failure) {
+    is_to_blame(recovery, failure, today)
   }
 
   if recovery.stage_on(today) == :paid { return none }
