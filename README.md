@@ -26,7 +26,9 @@ The browser remembers the policy and the outages. Undoing a reset of the policy 
 | Expired card | Never retries. Sends reminders, and waits for the bank to reissue it. |
 | Closed card | Never retries. Sends reminders. |
 | Timeout | Looks the charge up, and resends it only if it never arrived. |
-| Outage | Holds charges, reminders and notices, and stops the clock on grace. |
+| Outage | Holds charges, reminders and notices, and stops the clock on grace. A charge that was sent as it began is looked up once it ends. |
+
+Each failed renewal is in just one row of By failure. Once a decline has been heard, it's under that decline. Until then it's under Outage if its due day was down, even as the outage's first day, and under Timeout if that day was up.
 
 ## Retry on weekdays only
 
@@ -83,7 +85,7 @@ These are proved too, **up to a point:**
 | The [schedule](site/src/billing/schedule.stet) calls for a charge, a reminder or a final notice on just the days that the policy says, and leaves outages out of each gap. The gap to a retry counts from the day on which the last decline was heard. A retry that has waited out a weekend is called for on Monday, unless an outage holds it. | That's proved of one day at a time. The dates over a whole renewal are only tested. |
 | A [month](site/src/simulation/month.stet) follows each of its subscribers to the end, under its own policy and outages. | That the page gives it what the controls say is only tested. |
 | On any day, a renewal's [status](site/src/simulation/promises.stet) agrees with its real charges and its date of cancellation. The [tallies](site/src/simulation/tally.stet) have the right count and amount for each status, and each dot has its subscriber's status. | From an outage's second day, whether a declined renewal shows its decline or "Held by outage" is only tested. So are the totals across statuses, such as "In recovery", and that everyone gets a dot. |
-| A renewal that's due [counts as a failure](site/src/simulation/reports.stet) unless it's known to have been paid on time, and then it doesn't. | Which kind of failure it's given is only tested, as is what the tables and their filters make of it. |
+| A renewal that's due [counts as a failure](site/src/simulation/reports.stet) unless it's known to have been paid on time, and then it doesn't. It's blamed on a decline that's been heard, if there is one. Otherwise it's blamed on an outage if its due day was down, and on a timeout if not. | What the tables and their filters make of that is only tested, including the counts in By failure. |
 | The record that a timeline is written from has each charge, answer, reminder, final notice and cancellation on its real day, and makes none up. | Whether a charge is called a retry or a resend is only tested. So are the other entries, such as a stretch of grace, and all of the wording. |
 | The [forecast](site/src/simulation/forecast.stet) collects just what the processor took, and counts just those who were canceled. Someone who pays costs just their charges, their reminders, any notice and the days until their money was taken. | The cost of someone who's canceled is only tested. So are the month's total of costs, and the net revenue. |
 | The [advice](site/src/simulation/what_if.stet) picks the setting that gains most, whenever one that it tried gains anything. | Trying each setting, and working out its gain, are only tested, as is the gain beside a switch. |
@@ -115,7 +117,6 @@ These are **only tested:**
 - A new card always works.
 - An earlier retry that's brought forward to the last day of grace takes that day's one try, so the saved retry then goes unused.
 - If an outage begins on the day of the saved retry and the bank declines it, that was the try with one day of grace left. It isn't sent again when the outage ends.
-- The tables blame a timeout or an outage only until a decline turns up behind it.
 - An outage gives people longer to reach payday, so it can lower the number canceled while it raises the costs.
 - All rates and costs are invented, and failures are commoner than they would be in a real business. The advice is about this one month, and varies one slider or switch at a time.
 

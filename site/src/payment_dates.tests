@@ -90,7 +90,7 @@ test "those who paid as an outage began stop being failures when it ends" {
   tab.type("Day shown", "18")
   expect day_row(tab, "June 11") == ["126", "63", "47", "16"]
   search(tab, "Lars Dang")
-  expect standing_on(tab, 17) == ["Timeout", "Outcome unknown"]
+  expect standing_on(tab, 17) == ["Outage", "Outcome unknown"]
   expect standing_on(tab, 18) == ["–", "Paid on time"]
 }
 

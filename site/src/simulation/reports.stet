@@ -116,13 +116,12 @@ fn failure_of(recovery: Recovery, today: Day) -> Stage? {
     is_to_blame(recovery, failure, today)
   }
 
-  if recovery.stage_on(today) == :paid { return none }
+  if recovery.stage_on(today) is :upcoming | :paid { return none }
   for attempt in recovery.renewal.attempts {
     if attempt.answer is some(Answer { day, outcome: :declined(reason) }) and day <= today {
       return stage_for(:past_due(reason), true)
     }
   }
 
-  first = recovery.stage_on(min(today, recovery.subscriber.renews_on))
-  if first.is_open { first } else { none }
+  if recovery.renewal.outages.is_down(recovery.subscriber.renews_on) { :held } else { :unknown }
 }

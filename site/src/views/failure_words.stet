@@ -22,7 +22,7 @@ pub fn treatment(failure: Stage, policy: Policy) -> Text {
     :closed_card if asks => "Never retried. Asks for a new card."
     :closed_card => "Never retried."
     :unknown => "Checked first, and resent only if it never arrived."
-    :held => "Held until the processor is back, with no grace used."
+    :held => "Held until the processor is back, or checked then if already sent. No grace is used."
     :paid | :recovered | :canceled | :upcoming => ""
   }
 }

@@ -57,6 +57,8 @@ test "the failures of a one-day outage are under Outage, which leads to them" {
   expect outages_and_timeouts_on(tab, 15) == ("105", "14")
   expect outages_and_timeouts_on(tab, 16) == ("59", "15")
   expect outages_and_timeouts_on(tab, 40) == ("40", "36")
+  expect tab.texts(css(".failure.stage-held small"))
+    == ["Held until the processor is back, or checked then if already sent. No grace is used."]
   tab.click("Outage")
   expect tab.is_visible("1–10 of 40")
 }
