@@ -1,4 +1,4 @@
-import test_tabs { css, open_tab, wait }
+import test_tabs { BrowserTab, css, open_blank_tab, open_tab, wait }
 import ../model { fates }
 import ./driver { date_shown, expect_board_on }
 
@@ -62,4 +62,58 @@ test "a shorter grace period pulls the day back inside the run" {
   expect date_shown(tab) == "July 4" and tab.is_visible("Replay")
   tab.type("Grace period", "21")
   expect date_shown(tab) == "July 10" and tab.value("Day shown") == "40"
+}
+
+const chart = css(".scrubber")
+
+fn open_phone(width: Int) -> BrowserTab {
+  tab = open_blank_tab()
+  tab.add_touch_screen()
+  tab.resize(width, 800)
+  tab.visit("/")
+  tab
+}
+
+// Finds the middle of a day's bar, in pixels from the chart's left edge.
+fn middle_of(tab: BrowserTab, day: Int) -> F64 {
+  marker = tab.bounding_box(css(".backlog .now"))
+  shown = tab.value("Day shown").to_int() else panic("there's no day")
+  marker.x - tab.bounding_box(chart).x + marker.width * (F64(day - shown) + 0.5)
+}
+
+fn tap_bar(tab: BrowserTab, day: Int) {
+  tab.finger_down(chart, middle_of(tab, day), 15.0)
+  tab.finger_up()
+}
+
+fn click_bar(tab: BrowserTab, day: Int) {
+  tab.point_at(chart, middle_of(tab, day), 15.0)
+  tab.pointer_down()
+  tab.pointer_up()
+}
+
+test "on the narrowest phone, a tap near either end of the chart shows that day" {
+  tab = open_phone(320)
+  tap_bar(tab, 3)
+  expect date_shown(tab) == "June 3"
+  tap_bar(tab, 38)
+  expect date_shown(tab) == "July 8"
+}
+
+test "a click on the bar beside the day that's shown moves to it" {
+  tab = open_tab("/")
+  tab.resize(390, 800)
+  tab.type("Day shown", "11")
+  click_bar(tab, 12)
+  expect date_shown(tab) == "June 12"
+}
+
+test "with the longest calendar, a tap near either end of the chart shows that day" {
+  tab = open_phone(390)
+  tab.type("Grace period", "21")
+  tab.type("Stretch to payday", "7")
+  tap_bar(tab, 3)
+  expect date_shown(tab) == "June 3"
+  tap_bar(tab, 59)
+  expect date_shown(tab) == "July 29"
 }
