@@ -1,4 +1,6 @@
+import random
 import test_tabs { BrowserTab, css, open_blank_tab, open_tab, wait }
+import ../billing/calendar { date }
 import ../model { fates }
 import ./driver { date_shown, expect_board_on }
 
@@ -116,4 +118,53 @@ test "with the longest calendar, a tap near either end of the chart shows that d
   expect date_shown(tab) == "June 3"
   tap_bar(tab, 59)
   expect date_shown(tab) == "July 29"
+}
+
+test "a press on a bar shows its day, at any width, for any calendar, and from any day" {
+  set_time_limit(120s)
+  is_touch = each(true, false)
+  tab = if is_touch { open_phone(320) } else { open_tab("/") }
+  var rng = random.new(4)
+
+  // The first has the thinnest bars and the second the widest. The layout changes at the next two.
+  var layouts: List<(Int, Int, Int)> = [(320, 21, 7), (1920, 1, 0), (601, 21, 7), (1041, 21, 7)]
+  for _ in 0..4 {
+    layouts.push((rng.between(320, 1000), rng.between(1, 21), rng.between(0, 7)))
+  }
+
+  for (width, grace, stretch) in layouts {
+    tab.resize(width, 800)
+    tab.type("Grace period", "{grace}")
+    tab.type("Stretch to payday", "{stretch}")
+    last = 33 + grace + stretch
+    var days: List<Int> = [1, 2, 1, last, last - 1, last]
+    for _ in 0..3 {
+      day = rng.between(3, last - 2)
+      days.extend([day, day, day + 1, day - 1, day - 2])
+    }
+
+    for day in days {
+      if is_touch { tap_bar(tab, day) } else { click_bar(tab, day) }
+      expect date_shown(tab) == date(day)
+    }
+  }
+}
+
+test "the chart can be dragged by a finger or the mouse, and then moved by the keys" {
+  tab = open_phone(320)
+  tab.finger_down(chart, middle_of(tab, 18), 15.0)
+  tab.finger_move(chart, middle_of(tab, 30), 15.0)
+  expect date_shown(tab) == "June 30"
+  tab.finger_up()
+
+  tab.point_at(chart, middle_of(tab, 30), 15.0)
+  tab.pointer_down()
+  tab.point_at(chart, middle_of(tab, 3), 15.0)
+  expect date_shown(tab) == "June 3"
+  tab.pointer_up()
+
+  for (pressed, shown) in [("right", 4), ("left", 3), ("end", 40), ("home", 1)] {
+    tab.press(pressed)
+    expect date_shown(tab) == date(shown)
+  }
 }
