@@ -12,7 +12,7 @@ A subscription billing console that chooses when to retry each declined renewal,
 
 ## Using it
 
-- **Play the month,** or drag along the chart at the top. Each dot is a subscriber, above the day on which they renew.
+- **Play the month,** or press a day's bar in the chart at the top, or drag along it. Each dot is a subscriber, above the day on which they renew.
 - **Tune the policy.** The whole month reruns as you move a slider. Green bars mark the settings that would earn more, and "Try" takes the best. A switch shows what flipping it would gain, if anything.
 - **Inject an outage,** or press a day under the dots. The slider only chooses what the button would inject, and the panel lists the outages that are on, or says that none is. Safeguards counts who was harmed, beside a careless biller that's there only for comparison and keeps none of the rules.
 - **Read anyone's timeline** by picking their dot, or their name under Subscribers. The other tables follow each kind of failure, each day's renewals and each final notice to their ends.
@@ -97,6 +97,7 @@ These are **only tested:**
 - The date of every charge, reminder, notice and day of grace, and how soon an unknown outcome is resolved, even at a weekend. They're compared with a [separate model](site/src/model.tests) on generated subscribers, policies and outages. A [shorter one](site/src/calm_model.tests) checks each ending when there's no outage.
 - What a timeline says about grace, about a notice, and about the day of the next retry, including a wait for Monday. That day is kept unless an outage or a new card comes first.
 - How the made-up banks and people behave, such as when a new card turns up, and all that the careless biller does.
+- That pressing the middle of a day's bar shows that day, by finger or mouse. It's tried in Chromium alone, from 320 to 1,920 pixels wide and from the shortest calendar to the longest.
 - The list of final notices and its counts, the rest of the tables' rows, and all that the page draws. Page tests read it back, and compare its figures with the model.
 
 ## What the owner has settled

@@ -24,9 +24,15 @@
   width: 100%;
   height: 100%;
   margin: 0;
+  appearance: none;
   opacity: 0;
   cursor: ew-resize;
 }
+
+/* A slider's stops begin half a thumb from each end, and a press on its thumb doesn't move it. So
+   the thumb is just as wide as a day, which puts each stop in the middle of its own bar. */
+.scrubber input::-webkit-slider-thumb { width: calc(100% / var(--days)) }
+.scrubber input::-moz-range-thumb { width: calc(100% / var(--days)); border: none }
 
 .backlog { display: block; width: 100%; height: 3.6rem }
 .backlog path { stroke: var(--stage); stroke-width: 8 }

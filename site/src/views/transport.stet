@@ -52,7 +52,7 @@ view Scrubber() {
   live chart = Backlog(settings.june)
 
   <div>
-    <div class="scrubber">
+    <div class="scrubber" style.--days="{playback.last_day}">
       <BacklogChart chart={@chart}/>
       <input
         type="range"

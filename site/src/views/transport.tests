@@ -120,33 +120,39 @@ test "with the longest calendar, a tap near either end of the chart shows that d
   expect date_shown(tab) == "July 29"
 }
 
+// Each has a width, a grace period and a stretch. The first has the thinnest bars and the second
+// the widest, the page's layout changes at the next two, and the rest are drawn.
+fn layouts() -> List<(Int, Int, Int)> {
+  var rng = random.new(4)
+  var all: List<(Int, Int, Int)> = [(320, 21, 7), (1920, 1, 0), (601, 21, 7), (1041, 21, 7)]
+  for _ in 0..4 {
+    all.push((rng.between(320, 1000), rng.between(1, 21), rng.between(0, 7)))
+  }
+
+  all
+}
+
 test "a press on a bar shows its day, at any width, for any calendar, and from any day" {
   set_time_limit(120s)
   is_touch = each(true, false)
-  tab = if is_touch { open_phone(320) } else { open_tab("/") }
-  var rng = random.new(4)
+  (width, grace, stretch) = each(layouts())
+  tab = if is_touch { open_phone(width) } else { open_tab("/") }
+  tab.resize(width, 800)
+  tab.type("Grace period", "{grace}")
+  tab.type("Stretch to payday", "{stretch}")
 
-  // The first has the thinnest bars and the second the widest. The layout changes at the next two.
-  var layouts: List<(Int, Int, Int)> = [(320, 21, 7), (1920, 1, 0), (601, 21, 7), (1041, 21, 7)]
-  for _ in 0..4 {
-    layouts.push((rng.between(320, 1000), rng.between(1, 21), rng.between(0, 7)))
+  // This lets the advice finish, which would otherwise slow every step.
+  wait(1s)
+  last = 33 + grace + stretch
+  var rng = random.new(width), days: List<Int> = [1, 2, 1, last, last - 1, last]
+  for _ in 0..3 {
+    day = rng.between(3, last - 2)
+    days.extend([day, day, day + 1, day - 1, day - 2])
   }
 
-  for (width, grace, stretch) in layouts {
-    tab.resize(width, 800)
-    tab.type("Grace period", "{grace}")
-    tab.type("Stretch to payday", "{stretch}")
-    last = 33 + grace + stretch
-    var days: List<Int> = [1, 2, 1, last, last - 1, last]
-    for _ in 0..3 {
-      day = rng.between(3, last - 2)
-      days.extend([day, day, day + 1, day - 1, day - 2])
-    }
-
-    for day in days {
-      if is_touch { tap_bar(tab, day) } else { click_bar(tab, day) }
-      expect date_shown(tab) == date(day)
-    }
+  for day in days {
+    if is_touch { tap_bar(tab, day) } else { click_bar(tab, day) }
+    expect date_shown(tab) == date(day)
   }
 }
 
