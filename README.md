@@ -6,10 +6,6 @@ A subscription billing console that chooses when to retry each declined renewal,
     stet prove
     stet test           # a few tests need Chromium
 
-## A question for the owner
-
-**Should a retry go at a weekend if grace ends before Monday?** For now it does, on the last day of grace, even with Retry on weekdays only. Waiting would cancel someone with a retry unused, which rules 9 and 14 forbid, and the ticket keeps grace running at weekends. Under the starting policy, that leaves 40 retries on a weekend, down from 158. To have none, either those two rules have to give way, or grace has to run on to Monday.
-
 ## Using it
 
 - **Play the month,** or press a day's bar in the chart at the top, or drag along it. Each dot is a subscriber, above the day on which they renew.
@@ -36,7 +32,7 @@ This switch starts off, and the careless biller ignores it. June 1 is a Tuesday,
 
 - A retry that would go on a Saturday or a Sunday waits for Monday, even a payday retry or one that an outage held. Waiting doesn't use up a retry.
 - If grace would end before Monday, the retry goes on the last day of grace, weekend or not. So does one that's saved for that day.
-- The gap to the next retry counts from the retry as it really went, and weekends count toward it.
+- The gap to the next retry counts from the day on which the last decline is heard, and weekends count toward it.
 - Only retries wait. First charges, resends, new cards, checks on unknown outcomes, reminders, notices and grace all go on at weekends.
 - When a decline leaves a retry that will wait, the timeline says that it waits for Monday, and gives the date. If it can't wait, the timeline gives the last day of grace.
 
@@ -108,7 +104,10 @@ These are **only tested:**
   - The days past due that are costed end on the day of that charge, or else on the day of cancellation.
   - A timeline keeps the timeout, each check and a tile for each day until the outcome is known. The check that finds the money says on which day it was taken.
 - **Grace stretches to a payday only as far as Stretch to payday allows.** A retry that would come too late is brought forward to the last day of grace.
-- **A retry that the bank declined counts,** even if an outage began that day.
+- **A retry that the bank declined counts,** even if an outage began that day. So a saved retry that's declined as an outage begins is spent, and isn't sent again when the outage ends.
+- **A retry goes on the last day of grace, even at a weekend** with Retry on weekdays only. Waiting would cancel someone with a retry unused.
+- **A lost retry can be resent at a weekend,** however much grace is left.
+- **There's no second notice** when an outage puts off the day that was named.
 
 ## What the brief left open
 
@@ -117,7 +116,6 @@ These are **only tested:**
 - Grace starts the day after the first decline, and also stands still while an outcome is unknown.
 - A new card always works.
 - An earlier retry that's brought forward to the last day of grace takes that day's one try, so the saved retry then goes unused.
-- If an outage begins on the day of the saved retry and the bank declines it, that was the try with one day of grace left. It isn't sent again when the outage ends.
 - An outage gives people longer to reach payday, so it can lower the number canceled while it raises the costs.
 - All rates and costs are invented, and failures are commoner than they would be in a real business. The advice is about this one month, and varies one slider or switch at a time.
 

@@ -45,10 +45,16 @@ test "a Saturday's retry waits for Monday, but its reminder doesn't" {
   expect hana.reminders == [12] and Forecast.of([hana]).costs == 3.42
 }
 
-test "the gap counts from the retry as it really went" {
+test "the gap after a retry that waited counts from its decline on Monday" {
   yusuf = recovery_of("Yusuf Osei", weekdays_only)
   expect tries(yusuf) == [18, 21, 22]
   expect yusuf.stage_on(21) == :bank_hold and yusuf.stage_on(22) == :recovered
+}
+
+test "the gap after a retry that timed out counts from the day on which its decline is heard" {
+  yara = recovery_of("Yara Rahman", weekdays_only, [15])
+  expect tries(yara) == [14, 15, 18] and yara.ledger.charges[1].told_on == 17
+  expect yara.renewal.canceled_on == 23
 }
 
 test "a payday retry waits for Monday, while grace runs on" {
