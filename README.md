@@ -11,6 +11,7 @@ A subscription billing console that chooses when to retry each declined renewal,
 - **Play the month,** or press a day's bar in the chart at the top, or drag along it. Each dot is a subscriber, above the day on which they renew.
 - **Tune the policy.** The whole month reruns as you move a slider. Green bars mark the settings that would earn more, and "Try" takes the best. A switch shows what flipping it would gain, if anything.
 - **Inject an outage,** or press a day under the dots. The slider only chooses what the button would inject, and the panel lists the outages that are on, or says that none is. Safeguards counts who was harmed, beside a careless biller that's there only for comparison and keeps none of the rules.
+- **See what the outages changed.** While any is on, the Outage panel compares the settled month with the same policy and no outage, whatever day is shown. It gives the changes in net revenue, in costs and in the number canceled. Money is compared in cents, and then rounded as gains are. If fewer are canceled, it says that the outage gave people longer to pay.
 - **Read anyone's timeline** by picking their dot, or their name under Subscribers. The other tables follow each kind of failure, each day's renewals and each final notice to their ends.
 
 The browser remembers the policy and the outages. Undoing a reset of the policy keeps any setting that's been changed since. A policy that was saved before there was a last call, or Retry on weekdays only, opens with those off.
@@ -44,6 +45,7 @@ Three settings aim at the end of grace. All start off, and the careless biller i
   - It names the day of cancellation, supposing no outage to come. An outage can put that day off, and there's no second notice.
   - Like a reminder, it costs $0.20, and never goes during an outage or while an outcome is unknown.
   - It doesn't count against Reminders, and goes even if that's 0. No reminder goes on its day or after.
+  - Whenever fewer reminders go out in the settled month than would with it off, under the same outages, the page gives both counts under its slider, and says why.
   - Subscribers treat it as one more reminder, but always read it, however soon it follows another.
 - **Save the last retry.** The last retry that the policy allows waits for the last day of grace, even past a payday. It adds no retry, and earlier retries, resends and new cards don't wait.
 - **Stretch to payday,** by up to 7 days. If someone's first decline is for short funds, count the calendar days from their due day to their expected payday. If that exceeds the grace period by no more than this setting, their grace is that many days, from the day on which the decline is heard.
@@ -116,7 +118,7 @@ These are **only tested:**
 - Grace starts the day after the first decline, and also stands still while an outcome is unknown.
 - A new card always works.
 - An earlier retry that's brought forward to the last day of grace takes that day's one try, so the saved retry then goes unused.
-- An outage gives people longer to reach payday, so it can lower the number canceled while it raises the costs.
+- An outage gives people longer to reach payday, so it can lower the number canceled, and even raise the net revenue, while it raises the costs.
 - All rates and costs are invented, and failures are commoner than they would be in a real business. The advice is about this one month, and varies one slider or switch at a time.
 
 ## The code
