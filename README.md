@@ -86,6 +86,7 @@ These are proved too, **up to a point:**
 | A renewal that's due [counts as a failure](site/src/simulation/reports.stet) unless it's known to have been paid on time, and then it doesn't. It's blamed on a decline that's been heard, if there is one. Otherwise it's blamed on an outage if its due day was down, and on a timeout if not. | What the tables and their filters make of that is only tested, including the counts in By failure. |
 | The record that a timeline is written from has each charge, answer, reminder, final notice and cancellation on its real day, and makes none up. | Whether a charge is called a retry or a resend is only tested. So are the other entries, such as a stretch of grace, and all of the wording. |
 | The [forecast](site/src/simulation/forecast.stet) collects just what the processor took, and counts just those who were canceled. Someone who pays costs just their charges, their reminders, any notice and the days until their money was taken. | The cost of someone who's canceled is only tested. So are the month's total of costs, and the net revenue. |
+| The month is [compared](site/src/simulation/effects.stet) with no outage just when some day is down. The change in the number canceled is what the same people and policy give with the outages removed. | The changes in net revenue and in costs are only tested, as is when the panel says that people had longer to pay. |
 | The [advice](site/src/simulation/what_if.stet) picks the setting that gains most, whenever one that it tried gains anything. | Trying each setting, and working out its gain, are only tested, as is the gain beside a switch. |
 | The console's [audit](site/src/simulation/comparison.stet) reads everyone's real charges and days of grace, and reports anyone who's canceled but would have paid with no outage. | How it spots the other four harms is only tested, as are the counts that Safeguards shows. |
 

@@ -18,6 +18,12 @@ output { color: var(--muted-foreground); font-size: 0.86rem; font-variant-numeri
   font-size: 0.82rem;
 }
 
+/* The last line keeps its room, so that the policy's sliders don't move as it comes and goes. */
+.outage-effect { display: grid; grid-template-rows: auto auto 1lh; gap: 0.2rem; font-size: 0.8rem }
+.outage-effect p { margin: 0 }
+.outage-effect dl { display: grid; grid-template-columns: repeat(3, 1fr); gap: 0; margin: 0 }
+.outage-effect dd { margin: 0; font-size: 1rem; font-weight: 600; font-variant-numeric: tabular-nums }
+
 .strip { display: grid; grid-auto-flow: column; grid-auto-columns: minmax(0, 1fr) }
 
 .strip button {

@@ -3,8 +3,10 @@ import icons { Icon }
 import widgets/range_slider
 import ../billing/calendar { date, days_in_month }
 import ../billing/outages { Outage }
+import ../simulation/effects { outage_effect }
 import ../state/playback
 import ../state/settings
+import ./format { fewer_or_more, gain }
 
 pub view OutageForm() {
   var days = range_slider.Range { low: 11, high: 17 }
@@ -33,6 +35,7 @@ pub view OutageForm() {
       <Icon name={icons.zap}/>"Inject outage"
     </button>
     <OutageList/>
+    <OutageComparison/>
   </section>
 }
 
@@ -51,6 +54,22 @@ view OutageList() {
       </li>
     }
   </ul>
+}
+
+view OutageComparison() {
+  live found = outage_effect(settings.june)
+
+  if @found is some(effect) {
+    <div class="outage-effect">
+      <p class="muted">"Against no outage, once June is settled"</p>
+      <dl>
+        <div><dt>"Net revenue"</dt><dd>{gain(effect.net)}</dd></div>
+        <div><dt>"Costs"</dt><dd>{gain(effect.costs)}</dd></div>
+        <div><dt>"Canceled"</dt><dd>{fewer_or_more(effect.canceled_count)}</dd></div>
+      </dl>
+      if effect.canceled_count < 0 { <p>"The outage gave people longer to pay."</p> }
+    </div>
+  }
 }
 
 // This is also the axis of the dots above it.

@@ -1,4 +1,4 @@
-import test_tabs { css, open_tab, wait }
+import test_tabs { BrowserTab, css, open_tab, wait }
 import ../model { fates }
 import ./driver { date_shown, dot_count, expect_board_on, inject }
 
@@ -70,4 +70,43 @@ test "outages can overlap, be split and be removed, which restores the month" {
   tab.click("Remove the outage of June 1–4")
   tab.type("Day shown", "9")
   expect_board_on(tab, 9)
+}
+
+const longer_to_pay = "The outage gave people longer to pay."
+
+fn changes(tab: BrowserTab) -> List<Text> { tab.texts(css(".outage-effect dd")) }
+
+test "an outage that raises the net revenue says why, whatever day is shown" {
+  tab = open_tab("/")
+  tab.click("Outage on June 5")
+  tab.click("Outage on June 7")
+  expect tab.is_visible("$80,048")
+  expect tab.texts(css(".outage-effect dt")) == ["Net revenue", "Costs", "Canceled"]
+  for day in [1, 6, 40] {
+    tab.type("Day shown", "{day}")
+    expect changes(tab) == ["+$206", "+$157", "12 fewer"] and tab.is_visible(longer_to_pay)
+  }
+}
+
+test "the comparison follows the policy, and shows only while an outage is on" {
+  tab = open_tab("/")
+  expect tab.count(css(".outage-effect")) == 0
+  inject(tab, 11, 17)
+  expect changes(tab) == ["−$36", "+$1,744", "54 fewer"]
+  tab.type("Final notice", "3")
+  tab.click("Save the last retry")
+  tab.type("Stretch to payday", "7")
+  expect changes(tab) == ["−$1,447", "+$1,688", "13 fewer"] and tab.is_visible(longer_to_pay)
+  tab.click("Remove the outage of June 11–17")
+  expect tab.count(css(".outage-effect")) == 0
+}
+
+test "an outage that spares nobody isn't said to give longer to pay, and no slider moves" {
+  tab = open_tab("/")
+  tab.click("Outage on June 1")
+  expect tab.is_visible(longer_to_pay)
+  top = tab.bounding_box("Grace period").y
+  tab.type("Grace period", "21")
+  expect changes(tab) == ["−$46", "+$46", "No change"] and not tab.is_visible(longer_to_pay)
+  expect tab.bounding_box("Grace period").y == top
 }
