@@ -95,6 +95,7 @@ These are **only tested:**
 - Someone with card trouble who would have been recovered with no outage is also recovered with one. The page also **checks this as it runs,** and counts anyone who's lost by the day shown as "Canceled by outage".
 - The date of every charge, reminder, notice and day of grace, and how soon an unknown outcome is resolved, even at a weekend. They're compared with a [separate model](site/src/model.tests) on generated subscribers, policies and outages. A [shorter one](site/src/calm_model.tests) checks each ending when there's no outage.
 - What a timeline says about grace, about a notice, and about the day of the next retry, including a wait for Monday. That day is kept unless an outage or a new card comes first.
+- The two counts of reminders under Final notice, and when they're shown. They're compared with that separate model too.
 - How the made-up banks and people behave, such as when a new card turns up, and all that the careless biller does.
 - That pressing the middle of a day's bar shows that day, by finger or mouse. It's tried in Chromium alone, from 320 to 1,920 pixels wide and from the shortest calendar to the longest.
 - The list of final notices and its counts, the rest of the tables' rows, and all that the page draws. Page tests read it back, and compare its figures with the model.

@@ -11,7 +11,7 @@
 aside, main { display: grid; grid-template-columns: minmax(0, 1fr); gap: 0.8rem }
 
 /* In a short window, the sidebar scrolls until its foot shows and only then sticks. */
-aside { position: sticky; top: min(1rem, 100vh - 80rem) }
+aside { position: sticky; top: min(1rem, 100vh - 89rem) }
 
 hgroup { padding-inline: 0.3rem }
 h1 { font-size: 1.4rem; letter-spacing: -0.025em }

@@ -1,4 +1,5 @@
-// What the outages have done to the settled month, found by running it again without them.
+// What the outages and the final notice have done to the settled month, found by running it again
+// without them.
 import ../billing/calendar { Day, JuneDay }
 import ../billing/outages { Outages }
 import ../billing/policy { Policy }
@@ -34,4 +35,16 @@ pub fn outage_effect(month: Month) -> OutageEffect? {
 // Only a claim calls this. It isn't a spec function, since `follow` isn't proved to return.
 fn canceled_without_outage(subscriber: Subscriber, policy: Policy) -> Day? {
   follow(subscriber, policy, Outages {}).renewal.canceled_on
+}
+
+pub data ReminderCounts { sent: Int, without_notice: Int }
+
+// Returns none unless the final notice leaves fewer reminders going out.
+pub fn silenced_reminders(month: Month) -> ReminderCounts? {
+  if month.policy.notice_days == 0 { return none }
+  no_notice = month.policy.turned(:notice_days, 0)
+  sent = month.recoveries.sum(it => it.reminders.size)
+  without_notice =
+    month.recoveries.sum(it => follow(it.subscriber, no_notice, month.outages).reminders.size)
+  if sent < without_notice { ReminderCounts { sent, without_notice } } else { none }
 }

@@ -23,3 +23,14 @@ test "the outages' effect is what the model gets by removing them, in hard cases
   expect outage_effect(Month(everyone, chosen, outages_on(down)))
     == if down.is_empty() { none } else { expected }
 }
+
+test "the reminders are compared with the model's under no notice, in hard cases" (seed: u16) {
+  cases = hard_cases(seed)
+  (chosen, down) = (cases[0].policy, cases[0].down)
+  everyone = cases.map(it => it.who).sorted_by(it => it.renews_on)
+  sent = everyone.sum(it => fate_of(it, chosen, down).reminders.size)
+  without_notice =
+    everyone.sum(it => fate_of(it, Policy { ..chosen, notice_days: 0 }, down).reminders.size)
+  expect silenced_reminders(Month(everyone, chosen, outages_on(down)))
+    == if sent < without_notice { ReminderCounts { sent, without_notice } } else { none }
+}

@@ -41,7 +41,7 @@ label { font-size: 0.86rem }
 .toggle { display: grid; grid-template-columns: 1fr 4rem; align-items: center }
 .toggle > :global(small) { justify-self: end; margin: 0 }
 
-.weekdays-only { display: grid; gap: 0.2rem }
+.weekdays-only, .final-notice { display: grid; gap: 0.2rem }
 
 .last-call { display: grid; gap: inherit; padding-top: 0.7rem; border-top: 1px solid var(--border) }
 

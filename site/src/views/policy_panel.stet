@@ -1,6 +1,7 @@
 // The policy's controls, under what it's forecast to earn.
 import widgets/toasts
 import ../billing/policy { Knob, Policy, Switch }
+import ../simulation/effects { silenced_reminders }
 import ../simulation/forecast { Forecast, charge_fee, late_day_percent, reminder_cost }
 import ../simulation/month { Month }
 import ../state/settings
@@ -30,7 +31,7 @@ pub view PolicyPanel() {
     }
     <div class="last-call" role="group" aria-labelledby="last-call">
       <h3 id="last-call">"Last call"</h3>
-      <Slider knob={:notice_days}/>
+      <FinalNotice/>
       <Toggle switch={:saves_last_retry}/>
       <Slider knob={:stretch_days}/>
     </div>
@@ -90,6 +91,21 @@ view WeekdaysOnly() {
     <p class="muted small-print">
       "June 1 is a Tuesday. A retry waits for Monday, but never past the last day of grace."
     </p>
+  </div>
+}
+
+view FinalNotice() {
+  live silenced = silenced_reminders(settings.june)
+
+  <div class="final-notice">
+    <Slider knob={:notice_days}/>
+    if @silenced is some(counts) {
+      <p class="warning small-print">
+        "{counts.sent.with_commas()} {if counts.sent == 1 { "reminder goes" } else { "reminders go" }} "
+        "out, against {counts.without_notice.with_commas()} with no notice. "
+        "No reminder goes on or after a notice's day."
+      </p>
+    }
   </div>
 }
 

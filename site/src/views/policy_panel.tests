@@ -137,3 +137,27 @@ test "a slider that earns most when it's off offers that" {
   tab.click(offer)
   expect tab.value("Stretch to payday") == "0"
 }
+
+const reminder_note = css(".final-notice p")
+
+test "a final notice that stops some reminders says how many go, under the same outages" {
+  tab = open_tab("/")
+  why = "with no notice. No reminder goes on or after a notice's day."
+  tab.type("Final notice", "7")
+  expect tab.texts(reminder_note) == ["0 reminders go out, against 1,082 {why}"]
+  tab.type("Final notice", "3")
+  expect tab.texts(reminder_note) == ["997 reminders go out, against 1,082 {why}"]
+  inject(tab, 11, 17)
+  expect tab.texts(reminder_note) == ["936 reminders go out, against 1,000 {why}"]
+}
+
+test "a final notice that stops no reminders says nothing of them" {
+  tab = open_tab("/")
+  expect tab.count(reminder_note) == 0
+  (control, setting) =
+    each(("Final notice", 0), ("Final notice", 2), ("Grace period", 14), ("Reminders", 0))
+  tab.type("Final notice", "7")
+  expect tab.count(reminder_note) == 1
+  tab.type(control, "{setting}")
+  expect tab.count(reminder_note) == 0
+}
