@@ -39,3 +39,7 @@ Each uses the starting policy, but for what it names. README.md allows for all o
 2. **A long final notice silences the reminders, and so cancels more people.** Set Final notice to 7. The panel still says 2 reminders, but the notice goes on the day of the first decline, so none is sent. 371 are canceled, up from 313. Ines Alvarez, who otherwise answers her second reminder and pays on June 5, is canceled on June 8. The page shows the loss of $1,981, but not why.
 3. **A one-day outage shows no failures under "Outage".** Take June 15 down, and go to July 10. By failure has 0 for Outage, while Timeout goes from 37 to 76, since an outage's first day is filed under timeouts. Someone who reads that row would think that the outage touched nobody.
 4. **A short outage can raise the net revenue.** Take June 5 and June 7 down, and it goes from $79,842 to $80,048, since paused grace gives people longer to pay. README.md says that an outage can lower the number canceled, but the page doesn't explain it.
+
+## Since those reviews
+
+The owner has answered all eight cases, so none is open. The first review's 1 to 3 and the second's 1 are listed in README.md as settled, and the other four have been put right.
