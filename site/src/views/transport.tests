@@ -83,13 +83,13 @@ fn middle_of(tab: BrowserTab, day: Int) -> F64 {
   marker.x - tab.bounding_box(chart).x + marker.width * (F64(day - shown) + 0.5)
 }
 
-fn tap_bar(tab: BrowserTab, day: Int) {
-  tab.finger_down(chart, middle_of(tab, day), 15.0)
+fn tap_bar(tab: BrowserTab, day: Int, y: F64 = 15.0) {
+  tab.finger_down(chart, middle_of(tab, day), y)
   tab.finger_up()
 }
 
-fn click_bar(tab: BrowserTab, day: Int) {
-  tab.point_at(chart, middle_of(tab, day), 15.0)
+fn click_bar(tab: BrowserTab, day: Int, y: F64 = 15.0) {
+  tab.point_at(chart, middle_of(tab, day), y)
   tab.pointer_down()
   tab.pointer_up()
 }
@@ -150,8 +150,11 @@ test "a press on a bar shows its day, at any width, for any calendar, and from a
     days.extend([day, day, day + 1, day - 1, day - 2])
   }
 
-  for day in days {
-    if is_touch { tap_bar(tab, day) } else { click_bar(tab, day) }
+  // A short bar's middle is at the chart's foot, so the presses reach all four of its corners.
+  height = tab.bounding_box(chart).height
+  for i, day in days {
+    y = [height - 1.5, height / 2.0, 1.5][i % 3]
+    if is_touch { tap_bar(tab, day, y: y) } else { click_bar(tab, day, y: y) }
     expect date_shown(tab) == date(day)
   }
 }
