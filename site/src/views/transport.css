@@ -24,6 +24,7 @@
   width: 100%;
   height: 100%;
   margin: 0;
+  border-radius: 0; /* Rounded corners would miss presses on the first and last bars. */
   appearance: none;
   opacity: 0;
   cursor: ew-resize;
