@@ -84,6 +84,21 @@ test "the last retry waits for the last day of grace, and none is added" {
   expect tries(zero) == [1] and zero.renewal.canceled_on == 8
 }
 
+test "a saved retry that's declined as an outage begins is spent, and nothing more is promised" {
+  layla = recovery_of("Layla Murphy", Policy { retries: 1, saves_last_retry: true }, [
+    8, 9, 10, 11, 12, 13, 14,
+  ])
+  expect tries(layla) == [1, 8] and layla.renewal.canceled_on == 15
+  lines = story.tell(layla).filter(it => it.day >= 8)
+  expect lines.map(it => "{it.day}: {it.title}") == [
+    "8: The retry timed out",
+    "8: Processor down through June 14",
+    "15: Checked the charge: it was declined",
+    "15: Subscription canceled",
+  ]
+  expect lines[2].detail == "The account is short of funds."
+}
+
 fn rafael_saving(retries: Count) -> Recovery {
   recovery_of("Rafael Reyes", Policy { saves_last_retry: true, retries })
 }
@@ -108,6 +123,20 @@ test "grace stretches all the way to payday, or not at all" {
   mei = recovery_of("Mei Kowalski", Policy { stretch_days: 3 })
   expect mei.renewal.grace_days == 10 and tries(mei) == [4, 14] and mei.stage_on(14) == :recovered
   expect Forecast.of([mei]).costs == 6.80
+}
+
+test "a stretch is told once, after the first decline, though another comes that day" {
+  keiko = recovery_of("Keiko Castillo", Policy { grace_days: 1, stretch_days: 1 })
+  lines = story.tell(keiko).filter(it => it.day == 5)
+  expect lines.map(it => it.title) == [
+    "Checked the charge: it was declined",
+    "Grace stretched to 2 days",
+    "The payday retry was declined",
+    "Reminder 1 sent",
+  ]
+  expect lines[0].detail.ends_with("Payday has come since, so a retry is due.")
+  expect lines[2].detail.ends_with("A retry is planned in 2 days.")
+  expect keiko.renewal.card == 1 and keiko.renewal.paid_on() == 6
 }
 
 test "the notice and the last retry go by a stretched grace, which an outage puts off" {

@@ -76,6 +76,13 @@ test "first charges, resends, new cards and notices go at weekends" {
   expect recovery_of("Quinn Farah", Policy { ..weekdays_only, notice_days: 3 }).notice?.sent_on == 5
 }
 
+test "a retry that never arrived is resent on a Sunday, with grace to spare" {
+  hana = recovery_of("Hana Osei", weekdays_only, [11])
+  expect tries(hana) == [10, 11, 13, 14] and hana.ledger.charges[1].outcome == :not_received
+  expect story.tell(hana).first_where(it => it.title == "The resent charge was declined")?.day == 13
+  expect hana.renewal.paid_on() == 14
+}
+
 test "a retry that an outage held until a Saturday waits for Monday" {
   down = [11, 12, 13, 14, 15, 16, 17, 18]
   expect tries(recovery_of("Quinn Moreau", Policy {}, down)) == [7, 19]

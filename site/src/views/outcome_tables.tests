@@ -45,6 +45,20 @@ test "every failure's row matches the model after an outage" {
   }
 }
 
+test "By failure describes a timeout, and sorts from Short of funds to Outage, or back" {
+  tab = open_tab("/")
+  expect tab.texts(css(".failure.stage-unknown small"))
+    == ["Checked first, and resent only if it never arrived."]
+
+  in_order: List<Text> = [
+    "Short of funds", "Bank hold", "Expired card", "Closed card", "Timeout", "Outage",
+  ]
+  tab.click("Failure")
+  expect tab.texts(css("tbody button")) == in_order
+  tab.click("Failure")
+  expect tab.texts(css("tbody button")) == in_order.reversed()
+}
+
 // Reads how many have failed under Outage, and how many under Timeout.
 fn outages_and_timeouts_on(tab: BrowserTab, day: Int) -> (Text, Text) {
   tab.type("Day shown", "{day}")

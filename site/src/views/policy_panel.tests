@@ -10,6 +10,25 @@ fn number_in(text: Str) -> Int {
 
 fn net_revenue(tab: BrowserTab) -> Int { number_in(tab.texts(css(".earnings strong"))[0]) }
 
+test "the controls come in order, with those that aim at the end of grace under Last call" {
+  tab = open_tab("/")
+  last_call: List<Text> = ["Final notice", "Save the last retry", "Stretch to payday"]
+  others: List<Text> = [
+    "Grace period",
+    "Retries",
+    "Wait for payday if funds are short",
+    "Retry funds every",
+    "Retry holds every",
+    "Retry on weekdays only",
+    "Reminders",
+    "Remind every",
+  ]
+
+  expect tab.texts(css(".policy label")) == others + last_call
+  expect tab.texts(css(".last-call h3")) == ["Last call"]
+  expect tab.texts(css(".last-call label")) == last_call
+}
+
 test "each control changes its own part of the policy, and Reset puts them all back" {
   tab = open_tab("/")
   tab.type("Grace period", "12")
@@ -149,6 +168,15 @@ test "a final notice that stops some reminders says how many go, under the same 
   expect tab.texts(reminder_note) == ["997 reminders go out, against 1,082 {why}"]
   inject(tab, 11, 17)
   expect tab.texts(reminder_note) == ["936 reminders go out, against 1,000 {why}"]
+}
+
+test "a final notice that leaves just one reminder says so in the singular" {
+  tab = open_tab("/")
+  tab.type("Grace period", "4")
+  tab.type("Final notice", "4")
+  tab.type("Stretch to payday", "1")
+  inject(tab, 1, 30)
+  expect tab.texts(reminder_note)[0].starts_with("1 reminder goes out, against 556 with no notice.")
 }
 
 test "a final notice that stops no reminders says nothing of them" {

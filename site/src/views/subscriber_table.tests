@@ -1,6 +1,6 @@
 import test_tabs { css, open_tab, wait }
 import ../model { fates }
-import ./driver { inject }
+import ./driver { inject, search }
 
 with test_tabs
 
@@ -60,4 +60,38 @@ test "a timeline doesn't wait for a payday that comes after the end of grace" {
   expect tab.texts(css(".past p"))[0]
     == "The account is short of funds. Payday, expected on June 9, would be too late. "
       + "The next retry is brought forward to June 8, when grace ends."
+}
+
+test "the Failure filter and the sort by Failure go from Short of funds to Outage" {
+  tab = open_tab("/")
+  tab.click("Outage on June 15")
+  tab.type("Day shown", "40")
+  tab.click("Subscribers")
+  tab.click("Filter by Failure")
+  expect tab.texts(css(".records label:has([type=checkbox])")) == [
+    "Short of funds 283",
+    "Bank hold 143",
+    "Expired card 163",
+    "Closed card 76",
+    "Timeout 36",
+    "Outage 40",
+  ]
+
+  tab.press("escape")
+  for first in [("Beatriz Horvat", "Short of funds"), ("Bruno Gupta", "Outage")] {
+    tab.click("Failure")
+    cells = tab.texts(css("tbody td"))
+    expect cells[0] == first.0 and cells[3] == first.1
+  }
+}
+
+test "a timeline colors letters as Not due yet, and a new card as Paid on time" {
+  tab = open_tab("/")
+  tab.type("Final notice", "3")
+  search(tab, "Quinn Farah")
+  tab.click("Quinn Farah")
+  expect tab.texts(css(".past .stage-upcoming strong"))
+    == ["Reminder 1 sent", "Reminder 2 sent", "Final notice sent"]
+  expect tab.texts(css(".past .stage-paid strong")) == ["New card on file"]
+  expect tab.texts(css(".past .stage-recovered strong")) == ["The new card went through"]
 }
