@@ -3,13 +3,12 @@ import test_tabs { BrowserTab, css, open_blank_tab, open_tab, wait }
 import ./billing/policy { Count, Policy }
 import ./simulation/forecast { Forecast }
 import ./simulation/recovery { Recovery }
-import ./simulation/samples { recovery_of, tries }
+import ./simulation/samples { june_down, recovery_of, tries, week_down }
 import ./simulation/story
-import ./views/driver { date_shown, expect_board_on, inject, search }
+import ./views/driver { date_shown, expect_board_on, expect_no_harm, inject, search }
 
 with test_tabs
 
-const week_down = [11, 12, 13, 14, 15, 16, 17]
 const all_three = Policy { notice_days: 3, saves_last_retry: true, stretch_days: 7 }
 
 fn turn_all_three_on(tab: BrowserTab) {
@@ -85,9 +84,8 @@ test "the last retry waits for the last day of grace, and none is added" {
 }
 
 test "a saved retry that's declined as an outage begins is spent, and nothing more is promised" {
-  layla = recovery_of("Layla Murphy", Policy { retries: 1, saves_last_retry: true }, [
-    8, 9, 10, 11, 12, 13, 14,
-  ])
+  chosen = Policy { retries: 1, saves_last_retry: true }
+  layla = recovery_of("Layla Murphy", chosen, [8, 9, 10, 11, 12, 13, 14])
   expect tries(layla) == [1, 8] and layla.renewal.canceled_on == 15
   lines = story.tell(layla).filter(it => it.day >= 8)
   expect lines.map(it => "{it.day}: {it.title}") == [
@@ -181,7 +179,7 @@ test "with all three on, an outage harms nobody" {
   inject(tab, 11, 17)
   tab.type("Day shown", "47")
   expect tab.texts(css(".figures .count")).last() == "118"
-  expect tab.texts(css(".harms dl div:first-child dd")) == ["0", "0", "0", "0", "0"]
+  expect_no_harm(tab)
   expect tab.is_visible("$83,151") and tab.is_visible("118 canceled, $5,202 in costs")
 }
 
@@ -243,6 +241,6 @@ test "with the longest grace and stretch after a month's outage, all is settled 
   inject(tab, 1, 30)
   tab.type("Day shown", "61")
   expect date_shown(tab) == "July 31" and tab.is_disabled("Next day")
-  expect_board_on(tab, 61, Policy { ..all_three, grace_days: 21 }, List.filled_by(30, i => i + 1))
-  expect tab.texts(css(".harms dl div:first-child dd")) == ["0", "0", "0", "0", "0"]
+  expect_board_on(tab, 61, Policy { ..all_three, grace_days: 21 }, june_down)
+  expect_no_harm(tab)
 }

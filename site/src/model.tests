@@ -50,6 +50,10 @@ pub fn Fate.cost_in_cents(self) -> Int {
   30 * @charges.size + 20 * letters + @subscriber.plan.price.units / 50 * @days_late()
 }
 
+pub fn Fate.net_cents(self) -> Int {
+  (if @is_paid { @subscriber.plan.price.units } else { 0 }) - @cost_in_cents()
+}
+
 pub fn Fate.is_open_on(self, day: Int) -> Bool { @subscriber.renews_on <= day < @ends_on }
 
 pub fn Fate.is_recovered_by(self, day: Int) -> Bool { @is_paid and @is_late() and @ends_on <= day }

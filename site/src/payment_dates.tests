@@ -1,24 +1,16 @@
 // A payment dates from the day on which its charge was sent, whenever the console hears of it. The
 // figures here are the owner's, for the starting policy.
 import test_tabs { BrowserTab, css, open_tab }
-import ./billing/policy { Policy }
-import ./model { outages_on }
 import ./simulation/forecast { Forecast }
-import ./simulation/recovery { Recovery, follow }
+import ./simulation/samples { recovery_of, week_down }
 import ./views/driver { inject, search }
-import ./world/population
 import ./world/subscriber { Usd }
 
 with test_tabs
 
-const week_down = [11, 12, 13, 14, 15, 16, 17]
-
-fn recovery_of(name: Str, down: [Int] = []) -> Recovery {
-  found = population.generate(population.usual_seed).first_where(it => it.name == name)
-  follow(found else panic("there's no such subscriber"), Policy {}, outages_on(down))
+fn cost_of(name: Str, down: [Int] = []) -> Usd {
+  Forecast.of([recovery_of(name, down: down)]).costs
 }
-
-fn cost_of(name: Str, down: [Int] = []) -> Usd { Forecast.of([recovery_of(name, down)]).costs }
 
 // Reads the failure and the status of the subscriber who was searched for.
 fn standing_on(tab: BrowserTab, day: Int) -> List<Text> {
@@ -114,7 +106,7 @@ test "a retry that took the money as an outage began ends the days past due" {
   search(tab, "Rosa Zhang")
   for day in [11, 17] { expect standing_on(tab, day)[1] == "Outcome unknown" }
   expect standing_on(tab, 18)[1] == "Recovered"
-  expect recovery_of("Rosa Zhang", week_down).days_late() == 3
+  expect recovery_of("Rosa Zhang", down: week_down).days_late() == 3
   expect cost_of("Rosa Zhang", week_down) == 2.74
   tab.click("Rosa Zhang")
   expect tab.texts(css(".past .stage-recovered:last-child p"))
@@ -122,7 +114,7 @@ test "a retry that took the money as an outage began ends the days past due" {
 }
 
 test "a renewal that an outage held is recovered, and is past due until it's sent" {
-  hugo = recovery_of("Hugo Ibrahim", week_down)
+  hugo = recovery_of("Hugo Ibrahim", down: week_down)
   expect [12, 18, 19, 20].map(day => hugo.stage_on(day).title)
     == ["Held by outage", "Outcome unknown", "Outcome unknown", "Recovered"]
   expect hugo.days_late() == 6 and cost_of("Hugo Ibrahim", week_down) == 9.78

@@ -8,9 +8,9 @@ import ./simulation/careless
 import ./simulation/forecast { Forecast }
 import ./simulation/month { Month }
 import ./simulation/recovery { Recovery, follow }
-import ./simulation/samples { recovery_of, tries }
+import ./simulation/samples { june_down, recovery_of, tries }
 import ./simulation/story
-import ./views/driver { date_shown, expect_board_on, inject, search }
+import ./views/driver { date_shown, expect_board_on, expect_no_harm, inject, search }
 import ./world/population
 import ./world/subscriber { Luck, Subscriber }
 
@@ -183,7 +183,7 @@ test "with no wait for payday, the switch earns what it showed, and an outage ha
   tab.type("Day shown", "40")
   expect tab.is_visible("$79,407") and tab.is_visible("270 canceled, $5,079 in costs")
   expect date_shown(tab) == "July 10"
-  expect tab.texts(css(".harms dl div:first-child dd")) == ["0", "0", "0", "0", "0"]
+  expect_no_harm(tab)
 }
 
 test "a policy saved earlier opens with the switch off, and it's remembered, reset and undone" {
@@ -223,6 +223,6 @@ test "with the most retries and grace after a month's outage, July's weekends ar
   inject(tab, 1, 30)
   tab.type("Day shown", "61")
   longest = Policy { ..weekdays_only, retries: 6, grace_days: 21, stretch_days: 7 }
-  expect_board_on(tab, 61, longest, List.filled_by(30, i => i + 1))
-  expect tab.texts(css(".harms dl div:first-child dd")) == ["0", "0", "0", "0", "0"]
+  expect_board_on(tab, 61, longest, june_down)
+  expect_no_harm(tab)
 }

@@ -3,7 +3,7 @@ import ../billing/policy { Policy }
 import ../model { fate_of, outages_on }
 import ../world/subscriber { Luck, Subscriber }
 import ./recovery { last_day }
-import ./samples { hard_cases, sample_month }
+import ./samples { hard_cases, hard_month, sample_month }
 
 test "a row gives away nothing that the console has yet to learn" {
   month = sample_month()
@@ -45,12 +45,9 @@ test "a subscriber's row is the model's on each day, in hard cases" (seed: u16) 
 }
 
 test "each failed renewal is in just the model's row of failures, in hard cases" (seed: u16) {
-  cases = hard_cases(seed)
-  (chosen, down) = (cases[0].policy, cases[0].down)
-  everyone = cases.map(it => it.who).sorted_by(it => it.renews_on)
-  month = Month(everyone, chosen, outages_on(down))
-  fates = everyone.map(it => fate_of(it, chosen, down))
-  for day in 1..=last_day(chosen) {
+  hard = hard_month(seed)
+  (month, fates) = (hard.run(), hard.fates())
+  for day in 1..=last_day(hard.policy) {
     rows = failure_rows(month, day)
     for row in rows {
       expect row.outcomes.failed == fates.count(it => it.failure_by(day) == row.failure)

@@ -10,7 +10,7 @@
 import random { Rng }
 import ../billing/outages { Outages }
 import ../billing/policy { Policy }
-import ../model { outages_on }
+import ../model { Fate, fate_of, outages_on }
 import ../world/population
 import ../world/subscriber { Habit, Luck, Plan, Subscriber, Trouble }
 import ./month { Month }
@@ -34,12 +34,17 @@ pub fn sample_month(outages: Outages = Outages {}) -> Month {
   Month(six_subscribers, Policy {}, outages)
 }
 
+// The outage that the page first offers to inject, and the longest that there can be.
+pub const week_down = [11, 12, 13, 14, 15, 16, 17]
+pub const june_down = List.filled_by(30, i => i + 1)
+
 // Follows one of the page's own subscribers.
-pub fn recovery_of(name: Str, chosen: Policy, down: [Int] = []) -> Recovery {
+pub fn recovery_of(name: Str, chosen: Policy = Policy {}, down: [Int] = []) -> Recovery {
   found = population.generate(population.usual_seed).first_where(it => it.name == name)
   recovery.follow(found else panic("there's no such subscriber"), chosen, outages_on(down))
 }
 
+// Lists the day of each charge.
 pub fn tries(followed: Recovery) -> List<Int> { followed.ledger.charges.map(it => it.day) }
 
 pub data HardCase { who: Subscriber, policy: Policy, down: List<Int> }
@@ -62,6 +67,19 @@ pub fn hard_cases(seed: Int) -> List<HardCase> {
 
   cases
 }
+
+pub data HardMonth { everyone: List<Subscriber>, policy: Policy, down: List<Int> }
+
+// Puts the people of all the hard cases under the first case's policy and outages.
+pub fn hard_month(seed: Int) -> HardMonth {
+  cases = hard_cases(seed)
+  everyone = cases.map(it => it.who).sorted_by(it => it.renews_on)
+  HardMonth { everyone, policy: cases[0].policy, down: cases[0].down }
+}
+
+pub fn HardMonth.run(self) -> Month { Month(@everyone, @policy, outages_on(@down)) }
+
+pub fn HardMonth.fates(self) -> List<Fate> { @everyone.map(it => fate_of(it, @policy, @down)) }
 
 fn draw_unlucky(edit rng: Rng, id: Size) -> Subscriber {
   trouble: Trouble = match rng.below(10) {

@@ -34,6 +34,11 @@ pub fn expect_board_on(tab: BrowserTab, day: Int, chosen: Policy = Policy {}, do
   expect tab.texts(css(".legend b")) == counts.map(it => it.with_commas())
 }
 
+// Safeguards has five harms, and the console's count comes first in each.
+pub fn expect_no_harm(tab: BrowserTab) {
+  expect tab.texts(css(".harms dl div:first-child dd")) == ["0", "0", "0", "0", "0"]
+}
+
 pub fn date_shown(tab: BrowserTab) -> Text { tab.texts(css(".transport .date")).join("") }
 
 pub fn inject(tab: BrowserTab, first: Int, last: Int) {

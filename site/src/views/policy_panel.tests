@@ -1,5 +1,5 @@
 import test_tabs { BrowserTab, css, open_tab, wait }
-import ../model { Fate, fates }
+import ../model { fates }
 import ./driver { expect_board_on, inject }
 
 with test_tabs
@@ -73,16 +73,12 @@ test "the forecast matches the model, and is compared with the starting policy" 
   expect (at_start - net_revenue(tab) - loss).abs() <= 1
 }
 
-fn net_cents(fate: Fate) -> Int {
-  (if fate.is_paid { fate.subscriber.plan.price.units } else { 0 }) - fate.cost_in_cents()
-}
-
 test "an outage is in both the forecast and the one that it's compared with" {
   tab = open_tab("/")
   inject(tab, 12, 14)
   tab.type("Retries", "0")
-  at_start = fates(down: [12, 13, 14]).sum(net_cents)
-  now = fates(Policy { retries: 0 }, [12, 13, 14]).sum(net_cents)
+  at_start = fates(down: [12, 13, 14]).sum(it => it.net_cents())
+  now = fates(Policy { retries: 0 }, [12, 13, 14]).sum(it => it.net_cents())
   expect net_revenue(tab) == (now + 50) / 100
   expect number_in(tab.texts(css(".earnings .badge.danger"))[0]) == (at_start - now + 50) / 100
 }
@@ -135,7 +131,7 @@ test "a switch shows what flipping it would gain, and nothing once that's been t
   tab.click("Wait for payday if funds are short")
   wait(1s)
   hasty = Policy { waits_for_payday: false }
-  cents = fates().sum(net_cents) - fates(hasty).sum(net_cents)
+  cents = fates().sum(it => it.net_cents()) - fates(hasty).sum(it => it.net_cents())
   offer = css(".toggle-waits_for_payday .flip-gain")
   expect tab.texts(offer) == ["+${((cents + 50) / 100).with_commas()}"]
 
