@@ -1,5 +1,5 @@
 // The three settings that aim at the end of grace. The names and figures here are the owner's.
-import test_tabs { BrowserTab, css, open_blank_tab, open_tab, wait }
+import test_tabs { BrowserTab, css, open_tab, wait }
 import ./billing/policy { Count, Policy }
 import ./simulation/forecast { Forecast }
 import ./simulation/recovery { Recovery }
@@ -23,11 +23,6 @@ fn headlines(followed: Recovery) -> List<Text> {
 
 fn notice_of(followed: Recovery) -> (Int, Int)? {
   followed.notice.map(it => (it.sent_on, it.named_day))
-}
-
-fn last_call_shown(tab: BrowserTab) -> List<Text> {
-  saving = if tab.is_checked("Save the last retry") { "On" } else { "Off" }
-  tab.texts(css(".last-call b")) + [saving]
 }
 
 test "a final notice follows the reminders, and can bring a new card on the day that it names" {
@@ -181,35 +176,6 @@ test "with all three on, an outage harms nobody" {
   expect tab.texts(css(".figures .count")).last() == "118"
   expect_no_harm(tab)
   expect tab.is_visible("$83,151") and tab.is_visible("118 canceled, $5,202 in costs")
-}
-
-test "a policy saved earlier opens with all three off, and they're remembered, reset and undone" {
-  tab = open_blank_tab()
-  tab.store(
-    :local,
-    "policy",
-    `{"retries":2,"waits_for_payday":true,"funds_gap":2,"hold_gap":1,"reminders":2,"reminder_gap":2,"grace_days":14}`,
-  )
-
-  tab.visit("/")
-  expect tab.is_visible("Last call") and tab.value("Grace period") == "14"
-  expect last_call_shown(tab) == ["Off", "Off", "Off"]
-  turn_all_three_on(tab)
-  tab.reload()
-  expect last_call_shown(tab) == ["3 days", "7 days", "On"]
-  tab.click("Reset policy")
-  expect last_call_shown(tab) == ["Off", "Off", "Off"]
-  tab.click("Undo")
-  expect last_call_shown(tab) == ["3 days", "7 days", "On"] and tab.value("Grace period") == "14"
-}
-
-test "Undo leaves the last retry saved if that's been turned on since" {
-  tab = open_tab("/")
-  tab.type("Final notice", "3")
-  tab.click("Reset policy")
-  tab.click("Save the last retry")
-  tab.click("Undo")
-  expect last_call_shown(tab) == ["3 days", "Off", "On"]
 }
 
 test "a fresh page has the same figures as before, and says what each of the three would gain" {

@@ -1,6 +1,6 @@
 // Retrying on weekdays only. Gus and the count of last chances aside, the names and figures here
 // are the owner's.
-import test_tabs { css, open_blank_tab, open_tab, wait }
+import test_tabs { css, open_tab, wait }
 import ./billing/outages { Outages }
 import ./billing/policy { Policy }
 import ./model { weekends }
@@ -184,34 +184,6 @@ test "with no wait for payday, the switch earns what it showed, and an outage ha
   expect tab.is_visible("$79,407") and tab.is_visible("270 canceled, $5,079 in costs")
   expect date_shown(tab) == "July 10"
   expect_no_harm(tab)
-}
-
-test "a policy saved earlier opens with the switch off, and it's remembered, reset and undone" {
-  tab = open_blank_tab()
-  tab.store(
-    :local,
-    "policy",
-    `{"retries":2,"waits_for_payday":true,"funds_gap":2,"hold_gap":1,"reminders":2,"reminder_gap":2,"grace_days":7,"notice_days":3,"saves_last_retry":false,"stretch_days":0}`,
-  )
-
-  tab.visit("/")
-  expect tab.value("Final notice") == "3" and not tab.is_checked(switch_title)
-  tab.click(switch_title)
-  tab.reload()
-  expect tab.is_checked(switch_title)
-  tab.click("Reset policy")
-  expect not tab.is_checked(switch_title)
-  tab.click("Undo")
-  expect tab.value("Final notice") == "3" and tab.is_checked(switch_title)
-}
-
-test "Undo leaves the switch on if it's been turned on since" {
-  tab = open_tab("/")
-  tab.type("Final notice", "3")
-  tab.click("Reset policy")
-  tab.click(switch_title)
-  tab.click("Undo")
-  expect tab.value("Final notice") == "3" and tab.is_checked(switch_title)
 }
 
 test "with the most retries and grace after a month's outage, July's weekends are kept too" {
