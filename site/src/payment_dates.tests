@@ -3,19 +3,13 @@
 import test_tabs { BrowserTab, css, open_tab }
 import ./simulation/forecast { Forecast }
 import ./simulation/samples { recovery_of, week_down }
-import ./views/driver { inject, search }
+import ./views/driver { inject, search, standing_on }
 import ./world/subscriber { Usd }
 
 with test_tabs
 
 fn cost_of(name: Str, down: [Int] = []) -> Usd {
   Forecast.of([recovery_of(name, down: down)]).costs
-}
-
-// Reads the failure and the status of the subscriber who was searched for.
-fn standing_on(tab: BrowserTab, day: Int) -> List<Text> {
-  tab.type("Day shown", "{day}")
-  tab.texts(css("tbody td"))[3..5]
 }
 
 // Reads how many of a day's renewals there are, and how many are failed, recovered and open.
@@ -84,20 +78,6 @@ test "those who paid as an outage began stop being failures when it ends" {
   search(tab, "Lars Dang")
   expect standing_on(tab, 17) == ["Outage", "Outcome unknown"]
   expect standing_on(tab, 18) == ["–", "Paid on time"]
-}
-
-test "a renewal that's due as an outage begins is blamed on it, until more is known" {
-  tab = open_tab("/")
-  tab.click("Outage on June 15")
-  for (name, failure, status) in [
-    ("Bruno Gupta", "Outage", "Recovered"),
-    ("Ivan Cho", "Short of funds", "Short of funds"),
-    ("Rafael Gupta", "–", "Paid on time"),
-  ] {
-    search(tab, name)
-    expect standing_on(tab, 15) == ["Outage", "Outcome unknown"]
-    expect standing_on(tab, 16) == [failure, status]
-  }
 }
 
 test "a retry that took the money as an outage began ends the days past due" {

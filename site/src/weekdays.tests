@@ -133,10 +133,9 @@ test "the careless biller ignores the switch" (who: Subscriber, chosen: Policy, 
     == careless.follow(who, Policy { ..chosen, retries_on_weekdays_only: false }, down)
 }
 
-test "a fresh page has the switch off, the same figures as before, and June 1's day of the week" {
+test "a fresh page has the switch off, and says that June 1 is a Tuesday" {
   tab = open_tab("/")
   expect not tab.is_checked(switch_title)
-  expect tab.is_visible("$79,842") and tab.is_visible("313 canceled, $3,237 in costs")
   expect tab.texts(css(".weekdays-only p"))[0].starts_with("June 1 is a Tuesday.")
 }
 

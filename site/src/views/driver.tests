@@ -53,3 +53,9 @@ pub fn search(tab: BrowserTab, name: Str) {
   tab.type("Search", name)
   wait(1s)
 }
+
+// Reads the failure and the status of the subscriber who was searched for.
+pub fn standing_on(tab: BrowserTab, day: Int) -> List<Text> {
+  tab.type("Day shown", "{day}")
+  tab.texts(css("tbody td"))[3..5]
+}

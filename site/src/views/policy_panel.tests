@@ -47,6 +47,13 @@ test "each control changes its own part of the policy, and Reset puts them all b
   expect_board_on(tab, 18)
 }
 
+test "the starting policy earns $79,842 and cancels 313, whatever the advice tries" {
+  tab = open_tab("/")
+  expect tab.is_visible("$79,842") and tab.is_visible("313 canceled, $3,237 in costs")
+  wait(1s)
+  expect tab.is_visible("$79,842") and tab.is_visible("313 canceled, $3,237 in costs")
+}
+
 test "the forecast matches the model, and is compared with the starting policy" {
   tab = open_tab("/")
   at_start = net_revenue(tab)

@@ -1,6 +1,6 @@
 import test_tabs { css, open_tab, wait }
 import ../model { fates }
-import ./driver { inject, search }
+import ./driver { inject, search, standing_on }
 
 with test_tabs
 
@@ -60,6 +60,20 @@ test "a timeline doesn't wait for a payday that comes after the end of grace" {
   expect tab.texts(css(".past p"))[0]
     == "The account is short of funds. Payday, expected on June 9, would be too late. "
       + "The next retry is brought forward to June 8, when grace ends."
+}
+
+test "a renewal that's due as an outage begins is blamed on it, until more is known" {
+  tab = open_tab("/")
+  tab.click("Outage on June 15")
+  for (name, failure, status) in [
+    ("Bruno Gupta", "Outage", "Recovered"),
+    ("Ivan Cho", "Short of funds", "Short of funds"),
+    ("Rafael Gupta", "–", "Paid on time"),
+  ] {
+    search(tab, name)
+    expect standing_on(tab, 15) == ["Outage", "Outcome unknown"]
+    expect standing_on(tab, 16) == [failure, status]
+  }
 }
 
 test "the Failure filter and the sort by Failure go from Short of funds to Outage" {
