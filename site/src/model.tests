@@ -4,6 +4,7 @@
 import ./billing/outages { Outages }
 import ./billing/policy { Policy }
 import ./billing/renewal { Outcome }
+import ./simulation/failure { Failure }
 import ./simulation/stage { Stage }
 import ./world/population
 import ./world/subscriber { Subscriber }
@@ -66,16 +67,17 @@ pub fn Fate.stage_on(self, day: Int) -> Stage {
   if @is_recovered_by(day) { return :recovered }
   if @is_on_time_by(day) { return :paid }
   if is_in_doubt(@charges, day) { return :unknown }
-  if day < @charges[0].day or day >= (@new_card_on else far_off) { :held } else { @trouble() }
+  if day < @charges[0].day or day >= (@new_card_on else far_off) { return :held }
+  Stage.from_name(@trouble().name) else panic("each decline has a stage of the same name")
 }
 
-pub fn Fate.failure_by(self, day: Int) -> Stage? {
+pub fn Fate.failure_by(self, day: Int) -> Failure? {
   if day < @subscriber.renews_on or @is_on_time_by(day) { return none }
   if day >= (declined_on(@charges) else far_off) { return @trouble() }
-  if @is_due_in_outage { :held } else { :unknown }
+  if @is_due_in_outage { :outage } else { :timeout }
 }
 
-fn Fate.trouble(self) -> Stage {
+fn Fate.trouble(self) -> Failure {
   match @subscriber.luck.trouble {
     :short_of_funds(_) => :short_of_funds
     :bank_hold(_) => :bank_hold

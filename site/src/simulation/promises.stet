@@ -5,6 +5,7 @@ import ../billing/renewal { Answer, Attempt, Decline, Renewal }
 import ../billing/schedule { Notice, is_saturday_or_sunday }
 import ../world/processor { Charge }
 import ../world/subscriber { Subscriber }
+import ./failure { Failure }
 import ./recovery { Entry, Recovery }
 import ./stage { Stage }
 
@@ -97,20 +98,18 @@ pub spec fn bears_out(recovery: Recovery, stage: Stage, day: Day) -> Bool {
   }
 }
 
-// Says whether this is what a failed renewal should be blamed on, by the end of that day. `:held`
-// stands for an outage, and `:unknown` for a timeout.
-pub spec fn is_to_blame(recovery: Recovery, failure: Stage, day: Day) -> Bool {
+// Says whether this is what a failed renewal should be blamed on, by the end of that day.
+pub spec fn is_to_blame(recovery: Recovery, failure: Failure, day: Day) -> Bool {
   (charges, due) = (recovery.ledger.charges, recovery.subscriber.renews_on)
   is_declined = any reason: Decline { is_declined_by(charges, day, reason) }
   was_down = recovery.renewal.outages.is_down(due)
   match failure {
-    :held => not is_declined and was_down
-    :unknown => not is_declined and not was_down and any it in charges { is_unknown_on(it, due) }
+    :outage => not is_declined and was_down
+    :timeout => not is_declined and not was_down and any it in charges { is_unknown_on(it, due) }
     :short_of_funds => is_declined_by(charges, day, :short_of_funds)
     :bank_hold => is_declined_by(charges, day, :bank_hold)
     :expired_card => is_declined_by(charges, day, :expired_card)
     :closed_card => is_declined_by(charges, day, :closed_card)
-    :paid | :recovered | :canceled | :upcoming => false
   }
 }
 

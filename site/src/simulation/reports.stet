@@ -3,10 +3,11 @@ import fields
 import ../billing/calendar { Day, days_in_month }
 import ../billing/renewal { Answer }
 import ../world/subscriber { Usd }
+import ./failure { Failure, failure_for }
 import ./month { Month }
 import ./promises { is_paid_by, is_to_blame, was_taken_on }
 import ./recovery { Recovery }
-import ./stage { Stage, open_stages, stage_for }
+import ./stage { Stage }
 import ./tally { Tally }
 
 pub data SubscriberRow {
@@ -14,7 +15,7 @@ pub data SubscriberRow {
   name: Text,
   renews_on: Day,
   price: Usd,
-  failure: Stage?,
+  failure: Failure?,
   stage: Stage,
   attempts: Int,
   grace_left: Int?,
@@ -59,19 +60,19 @@ fn notice_row(recovery: Recovery, today: Day) -> NoticeRow? {
 // What has become of a group's failed renewals.
 pub data Outcomes { failed: Int, recovered: Int, open: Int, canceled: Int }
 
-pub data FailureRow { failure: Stage, outcomes: Outcomes }
+pub data FailureRow { failure: Failure, outcomes: Outcomes }
 pub FailureRow is fields.Fields
 
 pub data DayRow { day: Day, renewals: Int, outcomes: Outcomes }
 pub DayRow is fields.Fields
 
 pub fn failure_rows(month: Month, today: Day) -> List<FailureRow> {
-  var tallies = List.filled(Stage.all.size, Tally())
+  var tallies = List.filled(Failure.all.size, Tally())
   for recovery in month.recoveries {
     if failure_of(recovery, today) is some(failure) { tallies[Int(failure)].add(recovery, today) }
   }
 
-  open_stages.map(failure => FailureRow { failure, outcomes: outcomes_in(tallies[Int(failure)]) })
+  Failure.all.map(failure => FailureRow { failure, outcomes: outcomes_in(tallies[Int(failure)]) })
 }
 
 pub fn day_rows(month: Month, today: Day) -> List<DayRow> {
@@ -104,7 +105,7 @@ fn outcomes_in(totals: Tally) -> Outcomes {
 
 // Says what's known to have gone wrong. A timeout or an outage is blamed only until a decline turns
 // up behind it.
-fn failure_of(recovery: Recovery, today: Day) -> Stage? {
+fn failure_of(recovery: Recovery, today: Day) -> Failure? {
   // Every renewal that's due has a failure, until it's known to have been paid on its day.
   spec charges = recovery.ledger.charges
   spec due = recovery.subscriber.renews_on
@@ -119,9 +120,9 @@ fn failure_of(recovery: Recovery, today: Day) -> Stage? {
   if recovery.stage_on(today) is :upcoming | :paid { return none }
   for attempt in recovery.renewal.attempts {
     if attempt.answer is some(Answer { day, outcome: :declined(reason) }) and day <= today {
-      return stage_for(:past_due(reason), true)
+      return failure_for(reason)
     }
   }
 
-  if recovery.renewal.outages.is_down(recovery.subscriber.renews_on) { :held } else { :unknown }
+  if recovery.renewal.outages.is_down(recovery.subscriber.renews_on) { :outage } else { :timeout }
 }

@@ -1,16 +1,8 @@
-// What each kind of failure is called, and how the console treats it.
+// How the console treats each kind of failure, in the words that By failure shows.
 import ../billing/policy { Policy }
-import ../simulation/stage { Stage }
+import ../simulation/failure { Failure }
 
-pub fn failure_name(failure: Stage) -> Text {
-  match failure {
-    :unknown => "Timeout"
-    :held => "Outage"
-    else => failure.title
-  }
-}
-
-pub fn treatment(failure: Stage, policy: Policy) -> Text {
+pub fn treatment(failure: Failure, policy: Policy) -> Text {
   asks = policy.reminders > 0 or policy.notice_days > 0
   match failure {
     :short_of_funds => retried(policy, policy.funds_gap, policy.waits_for_payday)
@@ -21,9 +13,9 @@ pub fn treatment(failure: Stage, policy: Policy) -> Text {
     :expired_card => "Never retried. Awaits a reissue."
     :closed_card if asks => "Never retried. Asks for a new card."
     :closed_card => "Never retried."
-    :unknown => "Checked first, and resent only if it never arrived."
-    :held => "Held until the processor is back, or checked then if already sent. No grace is used."
-    :paid | :recovered | :canceled | :upcoming => ""
+    :timeout => "Checked first, and resent only if it never arrived."
+    :outage =>
+      "Held until the processor is back, or checked then if already sent. No grace is used."
   }
 }
 
@@ -91,7 +83,7 @@ test "a retry that's saved isn't counted among those that go at intervals" {
   expect treatment(:short_of_funds, Policy { ..saving, retries: 4 })
     == "Retried on payday, then up to 2 times, 2 days apart{rest}"
 
-  failure = each(Stage.short_of_funds, Stage.bank_hold)
+  failure = each(Failure.short_of_funds, Failure.bank_hold)
   expect treatment(failure, Policy { ..saving, retries: 1 })
     == "Retried once, on the last day of grace."
   expect treatment(failure, Policy { ..saving, retries: 0 }) == "Not retried, under this policy."
@@ -101,13 +93,13 @@ test "the wait for Monday is mentioned just where a retry can wait" {
   weekdays = Policy { retries_on_weekdays_only: true }
   saving = Policy { ..weekdays, saves_last_retry: true }
   waits = "A weekend's retry waits for Monday, unless grace ends first."
-  failure = each(Stage.short_of_funds, Stage.bank_hold)
+  failure = each(Failure.short_of_funds, Failure.bank_hold)
   expect treatment(failure, weekdays) == "{treatment(failure, Policy {})} {waits}"
   expect treatment(failure, saving).ends_with("saved for the last day of grace. {waits}")
   expect treatment(failure, Policy { ..saving, retries: 1 })
     == "Retried once, on the last day of grace. That may be at a weekend."
   expect treatment(failure, Policy { ..weekdays, retries: 0 }) == "Not retried, under this policy."
-  for other in [Stage.expired_card, :closed_card, :unknown, :held] {
+  for other in [Failure.expired_card, :closed_card, :timeout, :outage] {
     expect treatment(other, weekdays) == treatment(other, Policy {})
   }
 }

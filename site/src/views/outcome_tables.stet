@@ -1,11 +1,12 @@
 // What has become of the failed renewals, by kind of failure and by day.
 import extra/data_table { Column, Query, column }
 import ../billing/calendar { Day, date }
+import ../simulation/failure { Failure }
 import ../simulation/reports { Outcomes, day_rows, failure_rows }
-import ../simulation/stage { Stage }
 import ../state/playback
 import ../state/settings
-import ./failure_words { failure_name, treatment }
+import ./colors { failure_color }
+import ./failure_words { treatment }
 import ./format { percent }
 
 fn outcome_columns() -> List<Column> {
@@ -18,7 +19,7 @@ fn outcome_columns() -> List<Column> {
   ]
 }
 
-pub view FailureTable(on.pick: Stage) {
+pub view FailureTable(on.pick: Failure) {
   live columns = [column("failure", "Failure", cell_class: "wrap")] + outcome_columns()
   live rows = failure_rows(settings.june, playback.today)
   live table = data_table.table(@rows, row => "{row.failure.name}", @columns)
@@ -27,9 +28,9 @@ pub view FailureTable(on.pick: Stage) {
     view cell(row, field) {
       match field {
         "failure" => {
-          <div class="failure stage-{row.failure.name}">
+          <div class="failure {failure_color(row.failure)}">
             <button class="link row-link" on.click={on.pick(row.failure)}>
-              {failure_name(row.failure)}
+              {row.failure.title}
             </button>
             <small>{treatment(row.failure, settings.chosen_policy)}</small>
           </div>

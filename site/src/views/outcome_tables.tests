@@ -1,6 +1,5 @@
 import test_tabs { BrowserTab, css, open_tab }
 import ../model { Fate, fates }
-import ../simulation/stage { open_stages }
 import ./driver { inject }
 
 with test_tabs
@@ -39,7 +38,7 @@ test "every failure's row matches the model after an outage" {
   inject(tab, 12, 14)
   tab.type("Day shown", "20")
   everyone = fates(down: [12, 13, 14])
-  for row, failure in open_stages {
+  for row, failure in Failure.all {
     expect cells(tab, row, 6)[1..]
       == outcome_cells(everyone.filter(it => it.failure_by(20) == failure), 20)
   }
@@ -57,6 +56,13 @@ test "By failure describes a timeout, and sorts from Short of funds to Outage, o
   expect tab.texts(css("tbody button")) == in_order
   tab.click("Failure")
   expect tab.texts(css("tbody button")) == in_order.reversed()
+}
+
+test "each failure has the color of the status that it begins with" {
+  tab = open_tab("/")
+  colors = ["short_of_funds", "bank_hold", "expired_card", "closed_card", "unknown", "held"]
+  expect colors.flat_map(it => tab.texts(css(".failure.stage-{it} button")))
+    == Failure.all.map(it => Text(it.title))
 }
 
 // Reads how many have failed under Outage, and how many under Timeout.

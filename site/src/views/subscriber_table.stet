@@ -1,18 +1,18 @@
 // Every subscriber, to search, filter and open.
 import extra/data_table { Column, DataTable, FilterOption, Query, column }
 import ../billing/calendar { date, days_in_month }
+import ../simulation/failure { Failure }
 import ../simulation/reports { SubscriberRow, subscriber_rows }
-import ../simulation/stage { Stage, open_stages }
+import ../simulation/stage { Stage }
 import ../state/playback
 import ../state/selection
 import ../state/settings
-import ./failure_words { failure_name }
 import ./format { dollars }
 import ./stage_label { StageLabel }
 
 fn make_columns() -> List<Column> {
   days = List.filled_by(days_in_month, i => FilterOption { value: "{i + 1}", label: date(i + 1) })
-  failures = open_stages.map(it => FilterOption { value: it.name, label: failure_name(it) })
+  failures = Failure.all.map(it => FilterOption { value: it.name, label: it.title })
   stages = Stage.all.map(it => FilterOption { value: it.name, label: it.title })
   [
     column("name", "Name"),
@@ -39,7 +39,7 @@ view Cell(row: SubscriberRow, field: Text) {
     "name" => <button class="link row-link" on.click={selection.open(row.id)}>{row.name}</button>
     "renews_on" => "{date(row.renews_on)}"
     "price" => "{dollars(row.price)}"
-    "failure" => "{row.failure.map(failure_name) else "–"}"
+    "failure" => "{row.failure?.title else "–"}"
     "stage" => <StageLabel stage={row.stage}/>
     "attempts" => "{row.attempts}"
     else => "{row.grace_left?.with_noun("day", "days") else "–"}"
