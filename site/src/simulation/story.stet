@@ -4,10 +4,21 @@ import ../billing/renewal { Decline, Outcome }
 import ../billing/schedule { Occasion, Wait }
 import ../world/subscriber { CardSource }
 import ./recovery { Entry, Recovery }
-import ./stage { Stage, stage_for }
 
-// `tone` is the stage whose color marks the line.
-pub data Line { day: Day, tone: Stage, title: Text, detail: Text = "" }
+// What a line is about. A `letter` is a reminder or a final notice, and a charge that's
+// `unanswered` timed out or never reached the bank.
+pub type Topic =
+  | paid_on_time
+  | recovered
+  | declined(Decline)
+  | unanswered
+  | outage
+  | stretch
+  | letter
+  | new_card
+  | canceled
+
+pub data Line { day: Day, topic: Topic, title: Text, detail: Text = "" }
 
 pub fn tell(recovery: Recovery) -> List<Line> {
   var lines = List<Line>()
@@ -29,22 +40,22 @@ fn line_for(entry: Entry, recovery: Recovery) -> Line? {
   match entry.event {
     :charged(occasion, outcome) => Line {
       day,
-      tone: tone_of(outcome, recovery),
+      topic: topic_of(outcome, recovery),
       title: "{name_charge(occasion, is_down)} {verdict(outcome)}",
       detail: explain_outcome(outcome, recovery),
     }
     :looked_up(outcome) => lookup_line(day, outcome, recovery)
     :grace_stretched => stretch_line(day, recovery)
-    :reminded(number) => Line { day, tone: :upcoming, title: "Reminder {number} sent" }
+    :reminded(number) => Line { day, topic: :letter, title: "Reminder {number} sent" }
     :gave_notice(named_day) => Line {
       day,
-      tone: :upcoming,
+      topic: :letter,
       title: "Final notice sent",
       detail: "It names {date(named_day)} as the day of cancellation.",
     }
     :card_replaced(source) => Line {
       day,
-      tone: :paid,
+      topic: :new_card,
       title: "New card on file",
       detail: explain_card(source),
     }
@@ -62,7 +73,7 @@ fn lookup_line(day: Day, outcome: Outcome?, recovery: Recovery) -> Line {
     else => explain_outcome(outcome, recovery)
   }
 
-  Line { day, tone: tone_of(outcome, recovery), title: "Checked the charge: {finding}", detail }
+  Line { day, topic: topic_of(outcome, recovery), title: "Checked the charge: {finding}", detail }
 }
 
 fn explain_payment(recovery: Recovery) -> Text {
@@ -75,7 +86,7 @@ fn stretch_line(day: Day, recovery: Recovery) -> Line {
   usual = recovery.policy.grace_days.with_noun("day", "days")
   Line {
     day,
-    tone: :short_of_funds,
+    topic: :stretch,
     title: "Grace stretched to {days} days",
     detail: "Payday, expected on {payday}, is {days} days after the due day. The usual grace is {usual}.",
   }
@@ -94,7 +105,7 @@ fn pause_line(day: Day, recovery: Recovery) -> Line? {
     "The renewal is held back. No grace is used."
   }
 
-  Line { day, tone: :held, title: "Processor down through {date(outage.last)}", detail }
+  Line { day, topic: :outage, title: "Processor down through {date(outage.last)}", detail }
 }
 
 fn cancellation_line(day: Day, recovery: Recovery) -> Line {
@@ -104,15 +115,14 @@ fn cancellation_line(day: Day, recovery: Recovery) -> Line {
     detail.add(" The final notice named {date(notice.named_day)}, but an outage put that off.")
   }
 
-  Line { day, tone: :canceled, title: "Subscription canceled", detail }
+  Line { day, topic: :canceled, title: "Subscription canceled", detail }
 }
 
-fn tone_of(outcome: Outcome?, recovery: Recovery) -> Stage {
-  is_late = recovery.days_late() > 0
+fn topic_of(outcome: Outcome?, recovery: Recovery) -> Topic {
   match outcome {
-    some(:approved) => stage_for(:paid, is_late)
-    some(:declined(decline)) => stage_for(:past_due(decline), is_late)
-    some(:not_received) | none => :unknown
+    some(:approved) => if recovery.days_late() > 0 { :recovered } else { :paid_on_time }
+    some(:declined(decline)) => :declined(decline)
+    some(:not_received) | none => :unanswered
   }
 }
 

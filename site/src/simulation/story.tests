@@ -1,6 +1,7 @@
 import ../billing/outages { Outages }
 import ../billing/policy { Policy }
 import ../model { Fate, fate_of, weekends }
+import ../views/colors { topic_color }
 import ../world/subscriber { Luck, Subscriber }
 import ./samples { hard_cases, sample_month }
 
@@ -71,7 +72,7 @@ test "any story runs from the renewal to its ending" (
   followed = recovery.follow(who, chosen, down)
   lines = tell(followed)
   expect lines[0].day == who.renews_on
-  expect lines.last()?.tone == followed.stage_on(99)
+  expect topic_color(lines[lines.size - 1].topic) == "stage-{followed.stage_on(99).name}"
   expect lines.last()?.day == followed.settled_on()
 }
 
@@ -118,7 +119,8 @@ fn expected_lines(fate: Fate, usual_grace: Int) -> List<(Int, Text)> {
 
 test "a story tells the model's events in order, and no others" (seed: u16) {
   for case in hard_cases(seed) {
-    told = tell(case.follow()).filter(it => it.tone != :held and not it.title.ends_with("unknown"))
+    told =
+      tell(case.follow()).filter(it => it.topic != :outage and not it.title.ends_with("unknown"))
     expected = expected_lines(fate_of(case.who, case.policy, case.down), case.policy.grace_days)
     expect told.map(it => it.day) == expected.map(it => it.0)
     for i, line in told { expect line.title.ends_with(expected[i].1) }
@@ -130,7 +132,7 @@ test "a check that finds the money names its day, in the color of the status" (s
     fate = fate_of(case.who, case.policy, case.down)
     payment = fate.charges.first_where(it => it.outcome == :approved) else continue
     ending = tell(case.follow()).last() else panic("there's no story")
-    expect ending.tone == fate.stage_on(ending.day)
+    expect topic_color(ending.topic) == "stage-{fate.stage_on(ending.day).name}"
     if payment.heard_on > payment.day {
       expect ending.detail.contains("taken on {date(payment.day)},")
     }
@@ -202,7 +204,7 @@ test "what a story says about grace is true of the model's days of grace" (seed:
       }
 
       if line.detail.contains("No grace is used") { expect left == allowed }
-      if line.tone == :canceled { expect line.detail.contains("after {fate.grace.size} day") }
+      if line.topic == :canceled { expect line.detail.contains("after {fate.grace.size} day") }
     }
   }
 }
@@ -214,7 +216,7 @@ test "a story gives the day that a notice named, and says if an outage put it of
     expect lines.first_where(it => it.title == "Final notice sent")?.detail
       == fate.notice.map(it => "It names {date(it.names)} as the day of cancellation.")
 
-    ending = lines.first_where(it => it.tone == :canceled) else continue
+    ending = lines.first_where(it => it.topic == :canceled) else continue
     if fate.notice is some(notice) and case.down.any(day => notice.day < day <= notice.names) {
       expect ending.detail.ends_with("named {date(notice.names)}, but an outage put that off.")
     } else {
@@ -228,7 +230,7 @@ test "a story has one line for each outage that it meets" (seed: u16) {
     (due, down) = (case.who.renews_on, case.down)
     end = fate_of(case.who, case.policy, down).ends_on
     met = down.filter(day => due <= day <= end)
-    pauses = tell(case.follow()).filter(it => it.tone == :held)
+    pauses = tell(case.follow()).filter(it => it.topic == :outage)
     expect pauses.map(it => it.day) == met.filter(day => not met.has(day - 1))
     expect pauses.map(it => it.title)
       == met.filter(day => not met.has(day + 1)).map(day => "Processor down through June {day}")

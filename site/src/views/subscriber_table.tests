@@ -99,6 +99,22 @@ test "the Failure filter and the sort by Failure go from Short of funds to Outag
   }
 }
 
+test "a timeline colors a timeout, an outage and a stretch like the statuses that they go with" {
+  tab = open_tab("/")
+  tab.type("Grace period", "1")
+  tab.type("Stretch to payday", "1")
+  tab.click("Outage on June 4")
+  search(tab, "Keiko Castillo")
+  tab.click("Keiko Castillo")
+  expect tab.texts(css(".past .stage-unknown strong")) == ["The renewal timed out"]
+  expect tab.texts(css(".past .stage-held strong")) == ["Processor down through June 4"]
+  expect tab.texts(css(".past .stage-short_of_funds strong")) == [
+    "Checked the charge: it was declined",
+    "Grace stretched to 2 days",
+    "The payday retry was declined",
+  ]
+}
+
 test "a timeline colors letters as Not due yet, and a new card as Paid on time" {
   tab = open_tab("/")
   tab.type("Final notice", "3")

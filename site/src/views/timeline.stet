@@ -5,6 +5,7 @@ import ../billing/calendar { Day, date, day_of_month }
 import ../simulation/recovery { Recovery }
 import ../simulation/story { Line }
 import ../state/selection
+import ./colors { topic_color }
 import ./safeguards { Spared }
 import ./stage_label { StageLabel }
 
@@ -77,7 +78,7 @@ view DayStrip(recovery: Recovery, today: Day) {
 view Lines(lines: [Line], ...ol) {
   <ol class="lines" ...>
     for i, line in lines key i {
-      <li class="stage-{line.tone.name}">
+      <li class={topic_color(line.topic)}>
         <span class="when">
           if i == 0 or lines[i - 1].day != line.day { {date(line.day)} }
         </span>
