@@ -4,16 +4,18 @@ import ./outages { days_up }
 import ./policy { Policy }
 import ./renewal { Attempt, Decline, Renewal }
 
-// What a declined renewal is waiting for, as of today.
+// What a declined renewal is waiting for, as of today. Its retry is due from `day`. If there's a
+// `payday`, the retry would have gone then.
 pub type Wait =
   | new_card
-  | payday(Day)
-  | gap(days_left: Int)
-  | end_of_grace(day: Day, missed_payday: Day?)
-  | saved_retry(day: Day)
-  | monday(day: Day, payday: Day?)
-  | end_of_grace_before_monday(day: Day, payday: Day?)
   | no_retries_left
+  | payday(day: Day)
+  | end_of_gap(day: Day)
+  | monday(day: Day, payday: Day?)
+  | end_of_grace(day: Day, why: LastChance)
+
+// Why a retry goes on the last day of grace.
+pub type LastChance = saved | brought_forward(payday: Day?) | monday_too_late(payday: Day?)
 
 // A final notice names the day of cancellation, supposing no outage to come.
 pub data Notice { sent_on: Day, named_day: Day }
@@ -39,17 +41,17 @@ pub fn wait_after(
 
   last_day = renewal.grace_ends_on(today)
   is_last_retry = retries_used(renewal) == policy.retries - 1
-  if policy.saves_last_retry and is_last_retry { return :saved_retry(last_day) }
+  if policy.saves_last_retry and is_last_retry { return :end_of_grace(last_day, :saved) }
 
   if decline == :short_of_funds and policy.waits_for_payday and tried_on < payday {
-    if payday > last_day { return :end_of_grace(last_day, payday) }
+    if payday > last_day { return :end_of_grace(last_day, :brought_forward(payday)) }
     return weekend_wait(policy, max(payday, today), last_day, payday) else :payday(payday)
   }
 
   gap = if decline == :short_of_funds { policy.funds_gap } else { policy.hold_gap }
-  days_left = gap - renewal.outages.working_days_since(answer.day, today)
-  if today + days_left > last_day { return :end_of_grace(last_day, none) }
-  weekend_wait(policy, today + max(days_left, 0), last_day, none) else :gap(days_left)
+  gap_ends_on = today + gap - renewal.outages.working_days_since(answer.day, today)
+  if gap_ends_on > last_day { return :end_of_grace(last_day, :brought_forward(none)) }
+  weekend_wait(policy, max(gap_ends_on, today), last_day, none) else :end_of_gap(gap_ends_on)
 }
 
 // Returns none unless a weekend is in the way of a retry that would go on `day`. It never waits
@@ -60,7 +62,7 @@ fn weekend_wait(policy: Policy, day: Day, last_day: Day, payday: Day?) -> Wait? 
   if monday <= last_day {
     :monday(monday, payday)
   } else {
-    :end_of_grace_before_monday(last_day, payday)
+    :end_of_grace(last_day, :monday_too_late(payday))
   }
 }
 
@@ -131,9 +133,8 @@ fn occasion_when_due(renewal: Renewal) -> Occasion {
 fn retry_due(wait: Wait, today: Day) -> Occasion? {
   match wait {
     :payday(day) if day <= today => :payday
-    :gap(days_left) if days_left <= 0 => :scheduled
-    :end_of_grace(day, _) | :saved_retry(day) if day <= today => :last_chance
-    :end_of_grace_before_monday(day, _) if day <= today => :last_chance
+    :end_of_gap(day) if day <= today => :scheduled
+    :end_of_grace(day, _) if day <= today => :last_chance
     else => none
   }
 }

@@ -1,7 +1,7 @@
 // Tells what happened to one renewal, in sentences that support could read to the subscriber.
 import ../billing/calendar { Day, date }
 import ../billing/renewal { Decline, Outcome }
-import ../billing/schedule { Occasion, Wait }
+import ../billing/schedule { LastChance, Occasion, Wait }
 import ../world/subscriber { CardSource }
 import ./recovery { Entry, Recovery }
 
@@ -163,17 +163,24 @@ table explain_decline(decline: Decline) -> Str {
 fn explain_wait(wait: Wait, today: Day) -> Text {
   match wait {
     :new_card => "It won't be tried again."
+    :no_retries_left => "There are no retries left, so it will take a new card."
     :payday(day) if day <= today => "Payday has come since, so a retry is due."
     :payday(day) => "Waiting for payday, expected on {date(day)}."
-    :gap(days) => "A retry is planned in {days.with_noun("day", "days")}."
-    :end_of_grace(day, none) => brought_forward(day)
-    :end_of_grace(day, some(payday)) =>
-      "Payday, expected on {date(payday)}, would be too late. {brought_forward(day)}"
-    :saved_retry(day) => "The last retry is saved for {date(day)}, when grace ends."
+    :end_of_gap(day) => "A retry is planned in {(day - today).with_noun("day", "days")}."
     :monday(day, payday) => "{why_at_weekend(payday, today)} It waits for Monday, {date(day)}."
-    :end_of_grace_before_monday(day, payday) => why_at_weekend(payday, today)
-      + " Monday would be too late, so it goes on {date(day)}, when grace ends."
-    :no_retries_left => "There are no retries left, so it will take a new card."
+    :end_of_grace(day, why) => "{explain_last_chance(why, today)} {date(day)}, when grace ends."
+  }
+}
+
+// Each of these leads up to a date.
+fn explain_last_chance(why: LastChance, today: Day) -> Text {
+  match why {
+    :saved => "The last retry is saved for"
+    :brought_forward(none) => "The next retry is brought forward to"
+    :brought_forward(some(payday)) =>
+      "Payday, expected on {date(payday)}, would be too late. The next retry is brought forward to"
+    :monday_too_late(payday) =>
+      "{why_at_weekend(payday, today)} Monday would be too late, so it goes on"
   }
 }
 
@@ -183,10 +190,6 @@ fn why_at_weekend(payday: Day?, today: Day) -> Text {
     some(day) if day <= today => "Payday has come since, but the retry would fall on a weekend."
     some(day) => "Payday is expected on {date(day)}, so the retry would fall on a weekend."
   }
-}
-
-fn brought_forward(day: Day) -> Text {
-  "The next retry is brought forward to {date(day)}, when grace ends."
 }
 
 table explain_card(source: CardSource) -> Str {
