@@ -6,7 +6,8 @@ import ../billing/schedule { Notice, is_saturday_or_sunday }
 import ../world/processor { Charge }
 import ../world/subscriber { Subscriber }
 import ./failure { Failure }
-import ./recovery { Entry, Recovery }
+import ./journal { Entry }
+import ./recovery { Recovery }
 import ./stage { Stage }
 
 pub spec fn agrees(attempt: Attempt, charge: Charge) -> Bool {
@@ -137,7 +138,8 @@ pub spec fn charge_noted(entry: Entry) -> [Day] {
 
 pub spec fn answer_noted(entry: Entry) -> [Answer] {
   match entry.event {
-    :charged(_, some(outcome)) | :looked_up(some(outcome)) => [Answer { day: entry.day, outcome }]
+    :charged(_, reply) | :looked_up(reply) if reply.outcome is some(outcome) =>
+      [Answer { day: entry.day, outcome }]
     else => []
   }
 }

@@ -3,29 +3,16 @@ import ../billing/calendar { Day, days_in_month }
 import ../billing/outages { Outages }
 import ../billing/policy { Policy }
 import ../billing/renewal { Outcome, Renewal }
-import ../billing/schedule { Notice, Occasion, Wait }
+import ../billing/schedule { Notice }
 import ../world/processor { Charge, Ledger }
-import ../world/subscriber { CardSource, Subscriber, max_lookup_days }
+import ../world/subscriber { Subscriber, max_lookup_days }
+import ./journal { Entry, Reply, note }
 import ./promises {
   agrees, bears_out, could_be_retried, grace_owed, has_one_day_left, is_paid_by, is_unknown_on,
   is_weekend_retry, leaves_dead_cards_alone, payments, tries_used, waits_for_each_outcome,
   was_taken_on,
 }
 import ./stage { Stage, stage_for }
-
-// An outcome of none is one that the processor didn't report.
-pub type Event =
-  | charged(Occasion, Outcome?)
-  | looked_up(Outcome?)
-  | began_waiting(Wait)
-  | grace_stretched
-  | reminded(number: Size)
-  | gave_notice(named_day: Day)
-  | card_replaced(CardSource)
-  | paused
-  | canceled
-
-pub data Entry { day: Day, event: Event }
 
 // All that happens to one renewal. `stages` has an item for each day until it's settled.
 pub type Recovery {
@@ -327,11 +314,9 @@ fn Recovery.check_unknown_outcome(edit self, today: Day) {
   claim @can_tell_of_decline()
 
   if @renewal.standing() != :unknown or @renewal.outages.is_down(today) { return }
-  reply = @ledger.look_up(@subscriber, today, @renewal.outages)
-  if reply is some(outcome) { @renewal.record_answer(today, outcome) }
+  outcome = @ledger.look_up(@subscriber, today, @renewal.outages)
+  reply = hear(edit @renewal, outcome, @policy, @subscriber.payday(), today)
   note(edit @journal, today, :looked_up(reply))
-  @note_wait(today)
-  @note_stretch(today)
 }
 
 fn Recovery.charge_if_due(edit self, today: Day) {
@@ -352,11 +337,34 @@ fn Recovery.charge_if_due(edit self, today: Day) {
   prove @renewal.grace_spent.count(it => it < today) == @renewal.grace_spent.size
 
   @renewal.begin_charge(today)
-  reply = @ledger.charge(@subscriber, @renewal.card, today, @renewal.outages)
-  if reply is some(outcome) { @renewal.record_answer(today, outcome) }
+  outcome = @ledger.charge(@subscriber, @renewal.card, today, @renewal.outages)
+  reply = hear(edit @renewal, outcome, @policy, @subscriber.payday(), today)
   note(edit @journal, today, :charged(occasion, reply))
-  @note_wait(today)
-  @note_stretch(today)
+}
+
+// Books the outcome of the latest charge, and works out what follows from it. This can't take the
+// whole Recovery, whose claims don't hold again until the reply has been noted.
+fn hear(
+  edit renewal: Renewal,
+  outcome: Outcome?,
+  policy: Policy,
+  payday: Day,
+  today: Day,
+) -> Reply {
+  proved require renewal.standing() == :unknown
+
+  grace_before = renewal.grace_days
+  if outcome is some(known) { renewal.record_answer(today, known) }
+  :past_due(decline) = renewal.standing() else return Reply { outcome }
+
+  // There's nothing to wait for if grace runs out tonight.
+  wait = if renewal.is_last_day_of_grace(today) {
+    none
+  } else {
+    schedule.wait_after(decline, renewal, policy, payday, today)
+  }
+
+  Reply { outcome, wait, has_stretched_grace: renewal.grace_days > grace_before }
 }
 
 fn Recovery.give_notice_if_due(edit self, today: Day) {
@@ -389,19 +397,3 @@ fn Recovery.close_day(edit self, today: Day) {
   if @renewal.outages.is_down(today) { note(edit @journal, today, :paused) }
   if @renewal.standing() == :canceled { note(edit @journal, today, :canceled) }
 }
-
-// There's nothing to wait for if grace runs out tonight.
-fn Recovery.note_wait(edit self, today: Day) {
-  :past_due(decline) = @renewal.standing() else return
-  if @renewal.is_last_day_of_grace(today) { return }
-  wait = schedule.wait_after(decline, @renewal, @policy, @subscriber.payday(), today)
-  note(edit @journal, today, :began_waiting(wait))
-}
-
-// Only the first decline stretches grace.
-fn Recovery.note_stretch(edit self, today: Day) {
-  if @renewal.grace_days == @policy.grace_days or @renewal.standing() is not :past_due(_) { return }
-  if schedule.retries_used(@renewal) == 0 { note(edit @journal, today, :grace_stretched) }
-}
-
-fn note(edit journal: List<Entry>, day: Day, event: Event) { journal.push(Entry { day, event }) }

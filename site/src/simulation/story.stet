@@ -3,7 +3,8 @@ import ../billing/calendar { Day, date }
 import ../billing/renewal { Decline, Outcome }
 import ../billing/schedule { LastChance, Occasion, Wait }
 import ../world/subscriber { CardSource }
-import ./recovery { Entry, Recovery }
+import ./journal { Entry, Reply }
+import ./recovery { Recovery }
 
 // What a line is about. A `letter` is a reminder or a final notice, and a charge that's
 // `unanswered` timed out or never reached the bank.
@@ -21,47 +22,37 @@ pub type Topic =
 pub data Line { day: Day, topic: Topic, title: Text, detail: Text = "" }
 
 pub fn tell(recovery: Recovery) -> List<Line> {
-  var lines = List<Line>()
-  for entry in recovery.journal {
-    if entry.event is :began_waiting(wait) {
-      // A wait always follows the decline that it answers.
-      lines[lines.size - 1].detail.add(" {explain_wait(wait, entry.day)}")
-    } else if line_for(entry, recovery) is some(line) {
-      lines.push(line)
-    }
-  }
-
-  lines
+  recovery.journal.flat_map(entry => lines_for(entry, recovery))
 }
 
-fn line_for(entry: Entry, recovery: Recovery) -> Line? {
+fn lines_for(entry: Entry, recovery: Recovery) -> List<Line> {
   day = entry.day
-  is_down = recovery.renewal.outages.is_down(day)
   match entry.event {
-    :charged(occasion, outcome) => Line {
-      day,
-      topic: topic_of(outcome, recovery),
-      title: "{name_charge(occasion, is_down)} {verdict(outcome)}",
-      detail: explain_outcome(outcome, recovery),
-    }
-    :looked_up(outcome) => lookup_line(day, outcome, recovery)
-    :grace_stretched => stretch_line(day, recovery)
-    :reminded(number) => Line { day, topic: :letter, title: "Reminder {number} sent" }
-    :gave_notice(named_day) => Line {
-      day,
-      topic: :letter,
-      title: "Final notice sent",
-      detail: "It names {date(named_day)} as the day of cancellation.",
-    }
-    :card_replaced(source) => Line {
-      day,
-      topic: :new_card,
-      title: "New card on file",
-      detail: explain_card(source),
-    }
-    :paused => pause_line(day, recovery)
-    :canceled => cancellation_line(day, recovery)
-    :began_waiting(_) => none
+    :charged(occasion, reply) =>
+      with_sequel(charge_line(day, occasion, reply.outcome, recovery), reply, recovery)
+    :looked_up(reply) => with_sequel(lookup_line(day, reply.outcome, recovery), reply, recovery)
+    :reminded(number) => [Line { day, topic: :letter, title: "Reminder {number} sent" }]
+    :gave_notice(named_day) => [notice_line(day, named_day)]
+    :card_replaced(source) => [
+      Line { day, topic: :new_card, title: "New card on file", detail: explain_card(source) },
+    ]
+    :paused => if pause_line(day, recovery) is some(line) { [line] } else { [] }
+    :canceled => [cancellation_line(day, recovery)]
+  }
+}
+
+// A decline's line goes on to say what's waited for, and a stretch of grace gets the next line.
+fn with_sequel(take line: Line, reply: Reply, recovery: Recovery) -> List<Line> {
+  if reply.wait is some(wait) { line.detail.add(" {explain_wait(wait, line.day)}") }
+  if reply.has_stretched_grace { [line, stretch_line(line.day, recovery)] } else { [line] }
+}
+
+fn charge_line(day: Day, occasion: Occasion, outcome: Outcome?, recovery: Recovery) -> Line {
+  Line {
+    day,
+    topic: topic_of(outcome, recovery),
+    title: "{name_charge(occasion, recovery.renewal.outages.is_down(day))} {verdict(outcome)}",
+    detail: explain_outcome(outcome, recovery),
   }
 }
 
@@ -90,6 +81,11 @@ fn stretch_line(day: Day, recovery: Recovery) -> Line {
     title: "Grace stretched to {days} days",
     detail: "Payday, expected on {payday}, is {days} days after the due day. The usual grace is {usual}.",
   }
+}
+
+fn notice_line(day: Day, named_day: Day) -> Line {
+  detail = "It names {date(named_day)} as the day of cancellation."
+  Line { day, topic: :letter, title: "Final notice sent", detail }
 }
 
 // A run of paused days gets one line, on the first of them.
