@@ -13,6 +13,15 @@ pub fn Outages.is_down(self, day: Day) -> Bool {
   1 <= day <= days_in_month and ((@bits >> day) & 1) == 1
 }
 
+// A saved value may have bits for days outside June, which mean nothing.
+const june_bits: u32 = 0x7fff_fffe
+
+pub fn Outages.is_empty(self) -> Bool {
+  claim result == every day: JuneDay { not @is_down(day) }
+
+  (@bits & june_bits) == 0
+}
+
 pub fn Outages.set(edit self, day: JuneDay, is_down: Bool) {
   claim @is_down(day) == is_down
   claim every other: JuneDay { other == day or @is_down(other) == (old self).is_down(other) }
@@ -62,9 +71,10 @@ pub fn Outages.working_days_since(self, start: Day, today: Day) -> Int {
 pub fn Outages.list(self) -> List<Outage> {
   var runs = List<Outage>()
   for day in 1..=days_in_month {
-    if @is_known_down(day) {
+    if not @is_down(day) { continue }
+    if @is_down(day - 1) {
       runs[runs.size - 1].last = day
-    } else if @is_down(day) {
+    } else {
       runs.push(Outage { first: day, last: day })
     }
   }

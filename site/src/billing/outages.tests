@@ -12,6 +12,12 @@ test "an outage can fill June, and ends with it" {
   expect not outages.is_down(0) and not outages.is_down(31)
 }
 
+test "any day of June is an outage, and a stray bit isn't" {
+  day = each(1..=30)
+  expect not Outages.between(day, day).is_empty()
+  expect Outages {}.is_empty() and Outages { bits: 0x8000_0001 }.is_empty()
+}
+
 test "the console learns of an outage on its second day" {
   outages = Outages.between(3, 5)
   expect [2, 3, 4, 5, 6].filter(day => outages.is_known_down(day)) == [4, 5]
@@ -24,6 +30,7 @@ test "working days leave out the outage and today" {
 
 test "the outages that are listed are just the unbroken runs of days down" (outages: Outages) {
   runs = outages.list()
+  expect outages.is_empty() == runs.is_empty()
   for day in 0..=40 {
     expect runs.count(it => it.first <= day <= it.last) == if outages.is_down(day) { 1 } else { 0 }
   }

@@ -22,7 +22,7 @@ pub fn outage_effect(month: Month) -> OutageEffect? {
       )
   }
 
-  if month.outages.list().is_empty() { return none }
+  if month.outages.is_empty() { return none }
   actual = Forecast.of(month.recoveries)
   calm = Forecast.of(month.recoveries.map(it => follow(it.subscriber, month.policy, Outages {})))
   OutageEffect {

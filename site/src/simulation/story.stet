@@ -91,7 +91,7 @@ fn notice_line(day: Day, named_day: Day) -> Line {
 // A run of paused days gets one line, on the first of them.
 fn pause_line(day: Day, recovery: Recovery) -> Line? {
   outages = recovery.renewal.outages
-  if outages.is_known_down(day) and day > recovery.subscriber.renews_on { return none }
+  if day > recovery.subscriber.renews_on and outages.is_down(day - 1) { return none }
   outage = try outages.list().first_where(it => it.last >= day)
   detail = if recovery.grace_left_on(day) is some(days) {
     "Grace is paused, with {days.with_noun("day", "days")} left."

@@ -20,7 +20,7 @@ pub view OutageForm() {
   <section class="panel outage-form">
     <header>
       <h2>"Outage"</h2>
-      if settings.june.outages.list().is_empty() { <p>"No outage is on"</p> }
+      if settings.june.outages.is_empty() { <p>"No outage is on"</p> }
     </header>
     <output>"Would inject {@planned.dates()}, {@planned.days().with_noun("day", "days")}"</output>
     <range_slider.Slider

@@ -46,7 +46,7 @@ view HarmCard(harm: Harm) {
       <button class="link" on.click={selection.open(example.subscriber_id)}>
         "Follow {settings.subscribers[example.subscriber_id].name}"
       </button>
-    } else if harm.needs_outage and settings.chosen_outages.list().is_empty() {
+    } else if harm.needs_outage and settings.chosen_outages.is_empty() {
       <p class="muted">"Inject an outage to see."</p>
     } else {
       <p class="muted">"None so far."</p>
