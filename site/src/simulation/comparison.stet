@@ -6,6 +6,7 @@ import ../world/subscriber { Subscriber }
 import ./audit { Harm, Records }
 import ./careless
 import ./month { Month }
+import ./promises { is_kept_without_outage }
 import ./recovery { Recovery, follow }
 
 pub data Finding { subscriber_id: Size, harm: Harm, day: Day }
@@ -32,10 +33,6 @@ pub fn Comparison.new(month: Month) -> Comparison {
 pub fn Comparison.found_by(self, biller: Biller, harm: Harm, today: Day) -> List<Finding> {
   findings = if biller == :console { @console } else { @careless }
   findings.filter(it => it.harm == harm and it.day <= today)
-}
-
-spec fn is_kept_without_outage(subscriber: Subscriber, policy: Policy) -> Bool {
-  follow(subscriber, policy, Outages {}).renewal.standing() == :paid
 }
 
 fn audit_console(recovery: Recovery, month: Month) -> List<Finding> {

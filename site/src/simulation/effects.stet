@@ -1,11 +1,11 @@
 // What the outages and the final notice have done to the settled month, found by running it again
 // without them.
-import ../billing/calendar { Day, JuneDay }
+import ../billing/calendar { JuneDay }
 import ../billing/outages { Outages }
-import ../billing/policy { Policy }
-import ../world/subscriber { Subscriber, Usd }
+import ../world/subscriber { Usd }
 import ./forecast { Forecast }
 import ./month { Month }
+import ./promises { is_kept_without_outage }
 import ./recovery { follow }
 
 // Each is the figure with the outages, less the figure without them.
@@ -17,9 +17,8 @@ pub fn outage_effect(month: Month) -> OutageEffect? {
   // The same people are compared, under the same policy.
   claim if result is some(effect) {
     effect.canceled_count
-      == month.recoveries.count(it => it.renewal.canceled_on is not none) - month.recoveries.count(
-        it => canceled_without_outage(it.subscriber, month.policy) is not none
-      )
+      == month.recoveries.count(it => it.renewal.canceled_on is not none)
+        - month.recoveries.count(it => not is_kept_without_outage(it.subscriber, month.policy))
   }
 
   if month.outages.is_empty() { return none }
@@ -30,11 +29,6 @@ pub fn outage_effect(month: Month) -> OutageEffect? {
     costs: actual.costs - calm.costs,
     canceled_count: actual.canceled_count - calm.canceled_count,
   }
-}
-
-// Only a claim calls this. It isn't a spec function, since `follow` isn't proved to return.
-fn canceled_without_outage(subscriber: Subscriber, policy: Policy) -> Day? {
-  follow(subscriber, policy, Outages {}).renewal.canceled_on
 }
 
 pub data ReminderCounts { sent: Int, without_notice: Int }

@@ -1,3 +1,4 @@
+import ../billing/policy { Policy }
 import ./samples { HardMonth, hard_month, sample_month }
 
 test "with no outage, there's nothing to compare" { expect outage_effect(sample_month()) is none }

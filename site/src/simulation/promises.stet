@@ -1,5 +1,6 @@
 // The words that Recovery's claims use. They read the processor's ledger, and never run.
 import ../billing/calendar { Day }
+import ../billing/outages { Outages }
 import ../billing/policy { Policy }
 import ../billing/renewal { Answer, Attempt, Decline, Renewal }
 import ../billing/schedule { Notice, is_saturday_or_sunday }
@@ -7,7 +8,7 @@ import ../world/processor { Charge }
 import ../world/subscriber { Subscriber }
 import ./failure { Failure }
 import ./journal { Entry }
-import ./recovery { Recovery }
+import ./recovery { Recovery, follow }
 import ./stage { Stage }
 
 pub spec fn agrees(attempt: Attempt, charge: Charge) -> Bool {
@@ -76,6 +77,10 @@ pub spec fn grace_owed(who: Subscriber, policy: Policy) -> Int {
 pub spec fn has_one_day_left(renewal: Renewal, day: Day) -> Bool {
   has_begun = renewal.first_declined_on is some(start) and start < day
   has_begun and renewal.grace_spent.count(it => it < day) == renewal.grace_days - 1
+}
+
+pub spec fn is_kept_without_outage(who: Subscriber, policy: Policy) -> Bool {
+  follow(who, policy, Outages {}).renewal.standing() == :paid
 }
 
 // Says whether the records show that the renewal stood at this stage when the day ended.
