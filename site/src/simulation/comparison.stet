@@ -3,7 +3,7 @@ import ../billing/calendar { Day }
 import ../billing/outages { Outages }
 import ../billing/policy { Policy }
 import ../world/subscriber { Subscriber }
-import ./audit { Harm, Records }
+import ./harms { Harm, Records }
 import ./careless
 import ./month { Month }
 import ./promises { is_kept_without_outage }

@@ -1,6 +1,6 @@
 // What the audit finds, beside what it would have found without the console's rules.
 import ../billing/calendar { date }
-import ../simulation/audit { Harm }
+import ../simulation/harms { Harm }
 import ../simulation/careless { retry_gap }
 import ../simulation/comparison { Biller }
 import ../state/playback
