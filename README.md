@@ -88,7 +88,7 @@ These are proved too, **up to a point:**
 | The [forecast](site/src/simulation/forecast.stet) collects just what the processor took, and counts just those who were canceled. Someone who pays costs just their charges, their reminders, any notice and the days until their money was taken. | The cost of someone who's canceled is only tested. So are the month's total of costs, and the net revenue. |
 | The month is [compared](site/src/simulation/effects.stet) with no outage just when some day is down. The change in the number canceled is what the same people and policy give with the outages removed. | The changes in net revenue and in costs are only tested, as is when the panel says that people had longer to pay. |
 | The [advice](site/src/simulation/what_if.stet) picks the setting that gains most, whenever one that it tried gains anything. | Trying each setting, and working out its gain, are only tested, as is the gain beside a switch. |
-| The console's [audit](site/src/simulation/comparison.stet) reads everyone's real charges and days of grace, and reports anyone who's canceled but would have paid with no outage. | How it spots the other four harms is only tested, as are the counts that Safeguards shows. |
+| The console's [audit](site/src/simulation/audit.stet) reads everyone's real charges and days of grace, and reports anyone who's canceled but would have paid with no outage. | How it spots the other four harms is only tested, as are the counts that Safeguards shows. |
 
 These are **only tested:**
 

@@ -3,7 +3,7 @@
 import storage
 import ../billing/outages { Outage, Outages }
 import ../billing/policy { Knob, Policy, Switch }
-import ../simulation/comparison { Comparison }
+import ../simulation/audit { Audit }
 import ../simulation/month { Month }
 import ../world/population
 
@@ -15,7 +15,7 @@ pub live chosen_outages = @saved_outages.value
 
 pub live subscribers = population.generate(population.usual_seed)
 pub live june = Month(@subscribers, @chosen_policy, @chosen_outages)
-pub live audits = Comparison(@june)
+pub live audit = Audit(@june)
 
 // Each change is made to the newest saved policy, so that none puts back an old copy of the rest.
 pub fn turn(knob: Knob, setting: Int) {

@@ -35,7 +35,7 @@ pub view OutageForm() {
       <Icon name={icons.zap}/>"Inject outage"
     </button>
     <OutageList/>
-    <OutageComparison/>
+    <OutageEffectSummary/>
   </section>
 }
 
@@ -56,7 +56,7 @@ view OutageList() {
   </ul>
 }
 
-view OutageComparison() {
+view OutageEffectSummary() {
   live found = outage_effect(settings.june)
 
   if @found is some(effect) {

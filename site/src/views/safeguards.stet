@@ -2,7 +2,7 @@
 import ../billing/calendar { date }
 import ../simulation/harms { Harm }
 import ../simulation/careless { retry_gap }
-import ../simulation/comparison { Biller }
+import ../simulation/audit { Biller }
 import ../state/playback
 import ../state/selection
 import ../state/settings
@@ -23,14 +23,14 @@ pub view Safeguards() {
 }
 
 view HarmCard(harm: Harm) {
-  live elsewhere = settings.audits.found_by(:careless, harm, playback.today)
+  live elsewhere = settings.audit.found_by(:careless, harm, playback.today)
 
   <li class="harm-{harm.name}">
     <h3>{harm.title}</h3>
     <dl>
       // The console's count is 0 in every test, so it's drawn by the same code as the other.
       for biller in Biller.all {
-        count = settings.audits.found_by(biller, harm, playback.today).size
+        count = settings.audit.found_by(biller, harm, playback.today).size
         <div>
           <dt>{biller.title}</dt>
           <dd
@@ -56,7 +56,7 @@ view HarmCard(harm: Harm) {
 
 // What one subscriber is spared, for the foot of their timeline.
 pub view Spared(subscriber_id: Size) {
-  findings = settings.audits.careless.filter(it => it.subscriber_id == subscriber_id)
+  findings = settings.audit.careless.filter(it => it.subscriber_id == subscriber_id)
 
   if findings.is_empty() { return }
 

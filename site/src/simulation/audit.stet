@@ -16,21 +16,21 @@ pub table Biller | title: Str {
   careless       | "Careless"
 }
 
-pub data Comparison { console: List<Finding>, careless: List<Finding> }
+pub data Audit { console: List<Finding>, careless: List<Finding> }
 
-pub fn Comparison.new(month: Month) -> Comparison {
+pub fn Audit.new(month: Month) -> Audit {
   // The console is meant to harm nobody, so no real month would show that this had gone blind.
   claim every it in month.recoveries {
     every finding in audit_console(it, month) { result.console.has(finding) }
   }
 
-  Comparison {
+  Audit {
     console: month.recoveries.flat_map(it => audit_console(it, month)),
     careless: month.recoveries.flat_map(it => audit_careless(it.subscriber, month)),
   }
 }
 
-pub fn Comparison.found_by(self, biller: Biller, harm: Harm, today: Day) -> List<Finding> {
+pub fn Audit.found_by(self, biller: Biller, harm: Harm, today: Day) -> List<Finding> {
   findings = if biller == :console { @console } else { @careless }
   findings.filter(it => it.harm == harm and it.day <= today)
 }

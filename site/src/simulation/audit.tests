@@ -3,13 +3,13 @@ import ../world/population
 import ./samples { sample_month, six_subscribers }
 
 test "an outage is blamed only for cancellations that wouldn't have happened anyway" {
-  compared = Comparison(sample_month(Outages.between(4, 9)))
-  blamed = compared.found_by(:careless, :canceled_by_outage, 40)
+  audited = Audit(sample_month(Outages.between(4, 9)))
+  blamed = audited.found_by(:careless, :canceled_by_outage, 40)
 
   // All but Ada are canceled, but Cleo would have been in any month.
   expect blamed.map(it => (Int(it.subscriber_id), it.day)) == [(1, 8), (3, 9), (4, 9), (5, 11)]
-  expect compared.found_by(:careless, :canceled_by_outage, 8).size == 1
-  expect compared.console.is_empty()
+  expect audited.found_by(:careless, :canceled_by_outage, 8).size == 1
+  expect audited.console.is_empty()
 }
 
 test "the console harms none of the page's subscribers, however awkward the outages" {
@@ -23,7 +23,7 @@ test "the console harms none of the page's subscribers, however awkward the outa
   alternate_days = Outages { bits: 0x5555_5554 }
   outages = each(Outages.between(11, 17), Outages.between(2, 30), alternate_days)
   subscribers = population.generate(population.usual_seed)
-  expect Comparison(Month(subscribers, extreme, outages)).console == []
+  expect Audit(Month(subscribers, extreme, outages)).console == []
 }
 
 test "the console harms none of them under any last call, with or without weekend retries" {
@@ -36,7 +36,7 @@ test "the console harms none of them under any last call, with or without weeken
 
   outages = each(Outages.between(11, 17), Outages { bits: 0x5555_5554 })
   subscribers = population.generate(population.usual_seed)
-  expect Comparison(Month(subscribers, mix, outages)).console == []
+  expect Audit(Month(subscribers, mix, outages)).console == []
 }
 
 test "the console's audit would notice someone who was lost in an outage" {
@@ -58,9 +58,9 @@ test "the console's audit would notice grace that ran through an outage" {
 test "a finding counts against its own biller, from its own day" {
   ours = Finding { subscriber_id: 1, harm: :canceled_by_outage, day: 5 }
   theirs = Finding { ..ours, subscriber_id: 2 }
-  compared = Comparison { console: [ours], careless: [theirs] }
-  expect compared.found_by(:console, :canceled_by_outage, 5) == [ours]
-  expect compared.found_by(:careless, :canceled_by_outage, 5) == [theirs]
-  expect compared.found_by(:console, :canceled_by_outage, 4) == []
-  expect compared.found_by(:console, :grace_lost, 5) == []
+  audited = Audit { console: [ours], careless: [theirs] }
+  expect audited.found_by(:console, :canceled_by_outage, 5) == [ours]
+  expect audited.found_by(:careless, :canceled_by_outage, 5) == [theirs]
+  expect audited.found_by(:console, :canceled_by_outage, 4) == []
+  expect audited.found_by(:console, :grace_lost, 5) == []
 }
