@@ -41,8 +41,6 @@ pub table Knob | title: Str          | least: Int | most: Int | is_days: Bool {
   stretch_days | "Stretch to payday" | 0          | 7         | true
 }
 
-pub fn Knob.is_last_call(self) -> Bool { self is :notice_days | :stretch_days }
-
 pub fn Knob.is_off(self, value: Int) -> Bool { @is_days and value == 0 }
 
 pub fn Knob.describe(self, value: Int) -> Text {

@@ -24,11 +24,14 @@ pub view PolicyPanel() {
       </button>
     </header>
     <Earnings/>
-    for knob in Knob.all.filter(it => not it.is_last_call()) {
-      <Slider knob={knob}/>
-      if knob == :retries { <Toggle switch={:waits_for_payday}/> }
-      if knob == :hold_gap { <WeekdaysOnly/> }
-    }
+    <Slider knob={:grace_days}/>
+    <Slider knob={:retries}/>
+    <Toggle switch={:waits_for_payday}/>
+    <Slider knob={:funds_gap}/>
+    <Slider knob={:hold_gap}/>
+    <WeekdaysOnly/>
+    <Slider knob={:reminders}/>
+    <Slider knob={:reminder_gap}/>
     <div class="last-call" role="group" aria-labelledby="last-call">
       <h3 id="last-call">"Last call"</h3>
       <FinalNotice/>

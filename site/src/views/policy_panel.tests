@@ -25,6 +25,7 @@ test "the controls come in order, with those that aim at the end of grace under 
   ]
 
   expect tab.texts(css(".policy label")) == others + last_call
+  expect tab.count(css(".policy label")) == Knob.all.size + Switch.all.size
   expect tab.texts(css(".last-call h3")) == ["Last call"]
   expect tab.texts(css(".last-call label")) == last_call
 }
