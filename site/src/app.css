@@ -10,8 +10,15 @@
 
 aside, main { display: grid; grid-template-columns: minmax(0, 1fr); gap: 0.8rem }
 
-/* In a short window, the sidebar scrolls until its foot shows and only then sticks. */
-aside { position: sticky; top: min(1rem, 100vh - 89rem) }
+/* In a short window, the sidebar scrolls until its foot is 1rem above the window's, and only then
+   sticks. CSS can't read its height for that, so it's measured by hand: about 86rem with an outage,
+   its effect and the note under Final notice, and 2rem more to spare. If the sidebar outgrows this,
+   a test in app.tests fails. */
+aside {
+  --sidebar-height: 88rem;
+  position: sticky;
+  top: min(1rem, 100vh - var(--sidebar-height) - 1rem);
+}
 
 hgroup { padding-inline: 0.3rem }
 h1 { font-size: 1.4rem; letter-spacing: -0.025em }
