@@ -112,9 +112,11 @@ test "a timeline and By failure say that a retry is being saved" {
 
 test "grace stretches all the way to payday, or not at all" {
   too_far = recovery_of("Mei Kowalski", Policy { stretch_days: 2 })
-  expect too_far.renewal.grace_days == 7 and too_far.renewal.canceled_on == 11
+  expect too_far.renewal.grace_allowed == 7 and too_far.renewal.canceled_on == 11
   mei = recovery_of("Mei Kowalski", Policy { stretch_days: 3 })
-  expect mei.renewal.grace_days == 10 and tries(mei) == [4, 14] and mei.stage_on(14) == :recovered
+  expect mei.renewal.grace_allowed == 10
+    and tries(mei) == [4, 14]
+    and mei.stage_on(14) == :recovered
   expect Forecast.of([mei]).costs == 6.80
 }
 
@@ -134,7 +136,7 @@ test "a stretch is told once, after the first decline, though another comes that
 
 test "the notice and the last retry go by a stretched grace, which an outage puts off" {
   camille = recovery_of("Camille Banerjee", all_three, week_down)
-  expect camille.renewal.grace_days == 12 and tries(camille) == [18, 24, 30]
+  expect camille.renewal.grace_allowed == 12 and tries(camille) == [18, 24, 30]
   expect notice_of(camille) == (27, 30) and camille.stage_on(30) == :recovered
 }
 

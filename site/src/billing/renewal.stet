@@ -1,5 +1,5 @@
-// One subscriber's bill for one period. The console's four rules are claims on this type, so no
-// retry policy can break them.
+// One subscriber's bill for one period. The rules on charging safely and on counting grace are
+// claims on this type, so no retry policy can break them.
 import ./calendar { Day }
 import ./outages { Outages }
 import ./policy { DaysOrOff, Grace }
@@ -28,9 +28,10 @@ pub data Attempt { day: Day, card: Card, answer: Answer? = none }
 
 pub type Standing = due | unknown | past_due(Decline) | paid | canceled
 
-// `stretch` is added to `grace_days` if the first decline is for short funds.
+// `grace_allowed` starts as the policy's grace period, and grows by `stretch` if the first decline
+// is for short funds.
 pub type Renewal {
-  pub readonly grace_days: Int,
+  pub readonly grace_allowed: Int,
   pub readonly stretch: DaysOrOff,
   pub readonly outages: Outages,
   pub readonly card: Card = 0,
@@ -60,15 +61,15 @@ pub type Renewal {
   }
   // Nobody is canceled with grace left, or while a charge may have taken their money.
   claim if @canceled_on is some(end) {
-    @grace_spent.size >= @grace_days and every day in @grace_spent { day <= end }
+    @grace_spent.size >= @grace_allowed and every day in @grace_spent { day <= end }
   }
   claim if @canceled_on is not none {
     every attempt in @attempts { has_failed(attempt) }
   }
   // Nor does anybody get more grace than they're given.
-  claim @grace_days >= 1
-  claim @grace_spent.size <= @grace_days
-  claim @grace_spent.size < @grace_days or @canceled_on is not none
+  claim @grace_allowed >= 1
+  claim @grace_spent.size <= @grace_allowed
+  claim @grace_spent.size < @grace_allowed or @canceled_on is not none
 
 spec fn has_failed(attempt: Attempt) -> Bool {
   attempt.answer is some(answer) and answer.outcome != :approved
@@ -88,7 +89,7 @@ spec fn may_follow(earlier: Attempt, card: Card) -> Bool {
 }
 
 pub fn Renewal.new(grace_days: Grace, outages: Outages, stretch: DaysOrOff = 0) -> Renewal {
-  Renewal { grace_days, stretch, outages }
+  Renewal { grace_allowed: grace_days, stretch, outages }
 }
 
 // A renewal is `due` when its card has yet to be heard from: at the start, after a charge that
@@ -111,7 +112,7 @@ pub fn Renewal.paid_on(self) -> Day? {
   if @standing() == :paid { @attempts.last()?.day } else { none }
 }
 
-pub fn Renewal.grace_left(self) -> Int { @grace_days - @grace_spent.size }
+pub fn Renewal.grace_left(self) -> Int { @grace_allowed - @grace_spent.size }
 
 // This is the last day of grace, if no outage or unknown outcome holds it up from today on.
 pub fn Renewal.grace_ends_on(self, today: Day) -> Day {
@@ -145,7 +146,7 @@ pub fn Renewal.record_answer(edit self, today: Day, outcome: Outcome) {
   @attempts[@attempts.size - 1].answer = Answer { day: today, outcome }
   if outcome is :declined(reason) and @first_declined_on is none {
     @first_declined_on = today
-    if reason == :short_of_funds { @grace_days += @stretch }
+    if reason == :short_of_funds { @grace_allowed += @stretch }
   }
 }
 
@@ -162,7 +163,7 @@ pub fn Renewal.close_day(edit self, today: Day) {
   if today <= start or @grace_spent.any(day => day >= today) { return }
 
   @grace_spent.push(today)
-  if @grace_spent.size >= @grace_days { @canceled_on = today }
+  if @grace_spent.size >= @grace_allowed { @canceled_on = today }
 }
 
 spec fn uses_grace(renewal: Renewal, today: Day) -> Bool {

@@ -89,7 +89,7 @@ spec fn is_time_to_retry(
   attempt = renewal.attempts.last() else return false
   answer = attempt.answer else return false
   is_last_chance =
-    renewal.grace_spent.size == renewal.grace_days - 1 and renewal.first_declined_on != today
+    renewal.grace_spent.size == renewal.grace_allowed - 1 and renewal.first_declined_on != today
   days_waited = days_up(renewal.outages, answer.day, today)
   match decline {
     :expired_card | :closed_card => false
@@ -165,7 +165,7 @@ pub fn is_reminder_due(renewal: Renewal, policy: Policy, sent: [Day], today: Day
 // Counts the days of grace that will remain after today. The day of the first decline isn't one.
 pub spec fn grace_after(renewal: Renewal, today: Day) -> Int {
   used_today = if renewal.first_declined_on == today { 0 } else { 1 }
-  renewal.grace_days - renewal.grace_spent.size - used_today
+  renewal.grace_allowed - renewal.grace_spent.size - used_today
 }
 
 pub spec fn is_time_for_notice(renewal: Renewal, policy: Policy, today: Day) -> Bool {

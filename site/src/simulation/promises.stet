@@ -76,7 +76,7 @@ pub spec fn grace_owed(who: Subscriber, policy: Policy) -> Int {
 // Says whether just one day of grace was left as this day began.
 pub spec fn has_one_day_left(renewal: Renewal, day: Day) -> Bool {
   has_begun = renewal.first_declined_on is some(start) and start < day
-  has_begun and renewal.grace_spent.count(it => it < day) == renewal.grace_days - 1
+  has_begun and renewal.grace_spent.count(it => it < day) == renewal.grace_allowed - 1
 }
 
 pub spec fn is_kept_without_outage(who: Subscriber, policy: Policy) -> Bool {

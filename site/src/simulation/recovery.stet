@@ -30,7 +30,7 @@ pub type Recovery {
   claim every i in 0..@ledger.charges.size { agrees(@renewal.attempts[i], @ledger.charges[i]) }
   // Grace is the policy's until a decline is heard, and is then stretched for just those it's owed.
   claim @renewal.stretch == @policy.stretch_for(@subscriber.days_to_payday)
-  claim @renewal.grace_days
+  claim @renewal.grace_allowed
     == if @renewal.first_declined_on is none {
       @policy.grace_days
     } else {
@@ -172,13 +172,13 @@ spec fn Recovery.is_saving_a_retry(self) -> Bool {
   @policy.saves_last_retry and @policy.retries > 0
 }
 
-spec fn Recovery.days_of_notice(self) -> Int { min(@policy.notice_days, @renewal.grace_days) }
+spec fn Recovery.days_of_notice(self) -> Int { min(@policy.notice_days, @renewal.grace_allowed) }
 
 // This is why a notice gives just its days. None is overdue, and the grace that's left after one is
 // what it promised, less what's been used since.
 spec fn Recovery.is_notice_on_course(self) -> Bool {
   start = @renewal.first_declined_on else return @notice is none
-  left = @renewal.grace_days - @renewal.grace_spent.size
+  left = @renewal.grace_allowed - @renewal.grace_spent.size
   match @notice {
     none => @policy.notice_days == 0
       or left > @policy.notice_days
@@ -232,7 +232,7 @@ pub fn follow(subscriber: Subscriber, policy: Policy, outages: Outages) -> Recov
   // The types' own claims are about this subscriber, this policy and these outages.
   claim result.subscriber == subscriber and result.policy == policy
   claim result.renewal.outages == outages
-  claim result.renewal.grace_days
+  claim result.renewal.grace_allowed
     == if result.renewal.first_declined_on is none {
       policy.grace_days
     } else {
@@ -274,13 +274,13 @@ pub fn Recovery.attempts_by(self, day: Day) -> Int { @renewal.attempts.count(it 
 
 // This is their whole grace as it's known on that day, since it's only stretched by a decline.
 pub fn Recovery.grace_days_on(self, day: Day) -> Int {
-  if @grace_left_on(day) is none { @policy.grace_days } else { @renewal.grace_days }
+  if @grace_left_on(day) is none { @policy.grace_days } else { @renewal.grace_allowed }
 }
 
 // Returns none until there's been a decline, since that's what starts the grace period.
 pub fn Recovery.grace_left_on(self, day: Day) -> Int? {
   if day < (try @renewal.first_declined_on) { return none }
-  @renewal.grace_days - @renewal.grace_spent.count(it => it <= day)
+  @renewal.grace_allowed - @renewal.grace_spent.count(it => it <= day)
 }
 
 fn Recovery.run_day(edit self, today: Day) {
@@ -353,7 +353,7 @@ fn hear(
 ) -> Reply {
   proved require renewal.standing() == :unknown
 
-  grace_before = renewal.grace_days
+  grace_before = renewal.grace_allowed
   if outcome is some(known) { renewal.record_answer(today, known) }
   :past_due(decline) = renewal.standing() else return Reply { outcome }
 
@@ -364,7 +364,7 @@ fn hear(
     schedule.wait_after(decline, renewal, policy, payday, today)
   }
 
-  Reply { outcome, wait, has_stretched_grace: renewal.grace_days > grace_before }
+  Reply { outcome, wait, has_stretched_grace: renewal.grace_allowed > grace_before }
 }
 
 fn Recovery.give_notice_if_due(edit self, today: Day) {

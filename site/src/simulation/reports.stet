@@ -57,8 +57,8 @@ fn notice_row(recovery: Recovery, today: Day) -> NoticeRow? {
   }
 }
 
-// What has become of a group's failed renewals.
-pub data Outcomes { failed: Int, recovered: Int, open: Int, canceled: Int }
+// What has become of some failed renewals, such as one day's, or those that were sent a notice.
+pub data Outcomes { total: Int, recovered: Int, open: Int, canceled: Int }
 
 pub data FailureRow { failure: Failure, outcomes: Outcomes }
 pub FailureRow is fields.Fields
@@ -87,7 +87,7 @@ pub fn day_rows(month: Month, today: Day) -> List<DayRow> {
 
 pub fn notice_outcomes(rows: [NoticeRow]) -> Outcomes {
   Outcomes {
-    failed: rows.size,
+    total: rows.size,
     recovered: rows.count(it => it.stage == :recovered),
     open: rows.count(it => it.stage.is_open),
     canceled: rows.count(it => it.stage == :canceled),
@@ -96,7 +96,7 @@ pub fn notice_outcomes(rows: [NoticeRow]) -> Outcomes {
 
 fn outcomes_in(totals: Tally) -> Outcomes {
   Outcomes {
-    failed: totals.failed_count(),
+    total: totals.failed_count(),
     recovered: totals.count(:recovered),
     open: totals.open_count(),
     canceled: totals.count(:canceled),

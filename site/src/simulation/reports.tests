@@ -15,8 +15,8 @@ test "a row gives away nothing that the console has yet to learn" {
 }
 
 test "a timeout that hid a decline moves to that decline's row" {
-  expect failure_rows(sample_month(), 2).map(it => it.outcomes.failed) == [1, 0, 0, 1, 2, 0]
-  expect failure_rows(sample_month(), 3).map(it => it.outcomes.failed) == [1, 0, 1, 1, 0, 0]
+  expect failure_rows(sample_month(), 2).map(it => it.outcomes.total) == [1, 0, 0, 1, 2, 0]
+  expect failure_rows(sample_month(), 3).map(it => it.outcomes.total) == [1, 0, 1, 1, 0, 0]
 }
 
 test "a hidden decline is blamed even if it's recovered on the day that it's found" {
@@ -50,9 +50,9 @@ test "each failed renewal is in just the model's row of failures, in hard cases"
   for day in 1..=last_day(hard.policy) {
     rows = failure_rows(month, day)
     for row in rows {
-      expect row.outcomes.failed == fates.count(it => it.failure_by(day) == row.failure)
+      expect row.outcomes.total == fates.count(it => it.failure_by(day) == row.failure)
     }
 
-    expect rows.sum(it => it.outcomes.failed) == Tally.of(month.recoveries, day).failed_count()
+    expect rows.sum(it => it.outcomes.total) == Tally.of(month.recoveries, day).failed_count()
   }
 }

@@ -73,7 +73,7 @@ fn explain_payment(recovery: Recovery) -> Text {
 }
 
 fn stretch_line(day: Day, recovery: Recovery) -> Line {
-  (days, payday) = (recovery.renewal.grace_days, date(recovery.subscriber.payday()))
+  (days, payday) = (recovery.renewal.grace_allowed, date(recovery.subscriber.payday()))
   usual = recovery.policy.grace_days.with_noun("day", "days")
   Line {
     day,

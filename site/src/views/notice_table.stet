@@ -51,7 +51,7 @@ view NoticeTable() {
 
 view Counts(outcomes: Outcomes) {
   <dl class="notice-counts">
-    <div><dt>"Sent"</dt><dd>{outcomes.failed.with_commas()}</dd></div>
+    <div><dt>"Sent"</dt><dd>{outcomes.total.with_commas()}</dd></div>
     <div><dt>"Recovered"</dt><dd>{outcomes.recovered.with_commas()}</dd></div>
     <div><dt>"Open"</dt><dd>{outcomes.open.with_commas()}</dd></div>
     <div><dt>"Canceled"</dt><dd>{outcomes.canceled.with_commas()}</dd></div>

@@ -11,7 +11,7 @@ import ./format { percent }
 
 fn outcome_columns() -> List<Column> {
   [
-    column("outcomes.failed", "Failed"),
+    column("outcomes.total", "Failed"),
     column("outcomes.recovered", "Recovered"),
     column("outcomes.open", "Open"),
     column("outcomes.canceled", "Canceled"),
@@ -74,6 +74,6 @@ view OutcomeBar(outcomes: Outcomes) {
       <i style.flex-grow="{outcomes.open}"></i>
       <i class="stage-canceled" style.flex-grow="{outcomes.canceled}"></i>
     </span>
-    if outcomes.failed == 0 { "–" } else { "{percent(outcomes.recovered, outcomes.failed)}" }
+    if outcomes.total == 0 { "–" } else { "{percent(outcomes.recovered, outcomes.total)}" }
   </div>
 }
