@@ -1,4 +1,6 @@
-// Runs the console against the processor for one subscriber, a day at a time.
+// Runs the console against the processor for one subscriber, a day at a time. This file says what
+// always holds of that. Its parts have the day's steps, the page's queries, and the facts that only
+// the proofs need.
 import ../billing/calendar { Day, days_in_month }
 import ../billing/outages { Outages }
 import ../billing/policy { Policy }
@@ -13,6 +15,8 @@ import ./promises {
   was_taken_on,
 }
 import ./stage { Stage, stage_for }
+
+part recovery/steps, recovery/queries, recovery/scaffolding
 
 // All that happens to one renewal. `stages` has an item for each day until it's settled.
 pub type Recovery {
@@ -140,82 +144,14 @@ pub type Recovery {
   claim @journal.flat_map(promises.cancellation_noted)
     == if @renewal.canceled_on is some(end) { [end] } else { [] }
 
-// This is the day that's being run, or the day after the last.
-spec fn Recovery.today(self) -> Day { @subscriber.renews_on + @stages.size }
-
-// No day is run after the one on which the renewal settles.
-spec fn Recovery.is_running(self, today: Day) -> Bool {
-  today == @today() and @renewal.canceled_on is none and not is_paid_by(@ledger.charges, today - 1)
-}
-
-pub spec fn Recovery.is_finished(self) -> Bool {
-  @renewal.is_settled() and @stages.last() is some(:paid | :recovered | :canceled)
-}
-
-// This is why a renewal has to settle. No charge is held or times out after July 1, the first
-// decline is heard by July 3, and each day after that uses up grace.
-spec fn Recovery.is_on_course(self) -> Bool {
-  is_sent = not @ledger.charges.is_empty() or @today() <= last_timeout
-  is_answered = every charge in @ledger.charges {
-    charge.told_on is not none or charge.day <= last_timeout
-  }
-
-  is_declined =
-    @today() <= last_lookup or (@renewal.first_declined_on is some(day) and day <= last_lookup)
-  is_sent
-    and is_answered
-    and is_declined
-    and @today() <= last_lookup + 1 + @renewal.grace_spent.size
-}
-
 spec fn Recovery.is_saving_a_retry(self) -> Bool {
   @policy.saves_last_retry and @policy.retries > 0
 }
 
 spec fn Recovery.days_of_notice(self) -> Int { min(@policy.notice_days, @renewal.grace_allowed) }
 
-// This is why a notice gives just its days. None is overdue, and the grace that's left after one is
-// what it promised, less what's been used since.
-spec fn Recovery.is_notice_on_course(self) -> Bool {
-  start = @renewal.first_declined_on else return @notice is none
-  left = @renewal.grace_allowed - @renewal.grace_spent.size
-  match @notice {
-    none => @policy.notice_days == 0
-      or left > @policy.notice_days
-      or start == @today()
-      or @renewal.standing() == :paid
-    some(notice) if notice.sent_on == @today() => @renewal.standing() is :past_due(_)
-      and schedule.grace_after(@renewal, @today()) == @days_of_notice()
-    some(notice) => {
-      used = @renewal.grace_spent.count(it => it > notice.sent_on)
-      start <= notice.sent_on < @today() - used and left + used == @days_of_notice()
-    }
-  }
-}
-
-// No reminder or notice has gone out yet today.
-spec fn Recovery.is_before_the_mail(self) -> Bool {
-  (every day in @reminders { day < @today() })
-    and not (@notice is some(notice) and notice.sent_on >= @today())
-}
-
-// A notice can always go on the day of the first decline. That's heard with the processor up, so a
-// retry on the same day can't time out.
-spec fn Recovery.can_tell_of_decline(self) -> Bool {
-  if @renewal.first_declined_on != @today() { return true }
-  not @renewal.outages.is_down(@today()) and @renewal.standing() is :past_due(_) | :paid
-}
-
-// A day may end only when there's nothing more that the console should do in it.
-spec fn Recovery.is_done_for_today(self) -> Bool {
-  (today, outages) = (@today(), @renewal.outages)
-  match @renewal.standing() {
-    :due => outages.is_down(today) and outages.is_down(today - 1)
-    :unknown => today < last_lookup
-    :past_due(_) if @renewal.is_last_day_of_grace(today) and not outages.is_down(today) =>
-      not could_be_retried(@ledger.charges, @policy, today)
-    else => true
-  }
+pub spec fn Recovery.is_finished(self) -> Bool {
+  @renewal.is_settled() and @stages.last() is some(:paid | :recovered | :canceled)
 }
 
 const last_timeout = days_in_month + 1
@@ -248,152 +184,4 @@ pub fn follow(subscriber: Subscriber, policy: Policy, outages: Outages) -> Recov
   }
 
   recovery
-}
-
-pub fn Recovery.stage_on(self, day: Day) -> Stage {
-  claim if @is_finished() { bears_out(self, result, day) }
-
-  if day < @subscriber.renews_on { return :upcoming }
-  @stages[min(day - @subscriber.renews_on, @stages.size - 1)]
-}
-
-// This is the day on which the ending is known, which can be after the money was taken.
-pub fn Recovery.settled_on(self) -> Day { @subscriber.renews_on + @stages.size - 1 }
-
-// Counts the days past due, which end when the money is taken or the subscription is canceled.
-pub fn Recovery.days_late(self) -> Int {
-  spec end = @subscriber.renews_on + result
-  claim if @is_finished() {
-    was_taken_on(@ledger.charges, end) or @renewal.canceled_on == end
-  }
-
-  (@renewal.paid_on() else @settled_on()) - @subscriber.renews_on
-}
-
-pub fn Recovery.attempts_by(self, day: Day) -> Int { @renewal.attempts.count(it => it.day <= day) }
-
-// This is their whole grace as it's known on that day, since it's only stretched by a decline.
-pub fn Recovery.grace_days_on(self, day: Day) -> Int {
-  if @grace_left_on(day) is none { @policy.grace_days } else { @renewal.grace_allowed }
-}
-
-// Returns none until there's been a decline, since that's what starts the grace period.
-pub fn Recovery.grace_left_on(self, day: Day) -> Int? {
-  if day < (try @renewal.first_declined_on) { return none }
-  @renewal.grace_allowed - @renewal.grace_spent.count(it => it <= day)
-}
-
-fn Recovery.run_day(edit self, today: Day) {
-  proved require @is_running(today) and not @renewal.is_settled()
-  proved require @is_before_the_mail() and @renewal.first_declined_on != today
-  claim @is_before_the_mail() and @renewal.first_declined_on != today + 1
-  claim @today() == today + 1
-  claim if @renewal.is_settled() { @is_finished() } else { @is_running(today + 1) }
-
-  @receive_card(today)
-  @check_unknown_outcome(today)
-  @charge_if_due(today)
-  @give_notice_if_due(today)
-  @remind_if_due(today)
-  @close_day(today)
-}
-
-fn Recovery.receive_card(edit self, today: Day) {
-  proved require not @renewal.is_settled() and @is_before_the_mail()
-
-  declined_on = @renewal.first_declined_on else return
-  if @renewal.card > 0 { return }
-  source = @subscriber.luck.new_card(declined_on, @reminders, @notice?.sent_on, today) else return
-  @renewal.replace_card()
-  note(edit @journal, today, :card_replaced(source))
-}
-
-fn Recovery.check_unknown_outcome(edit self, today: Day) {
-  proved require @is_running(today) and @is_before_the_mail() and @can_tell_of_decline()
-  claim @renewal.standing() != :unknown or today < last_lookup
-  claim @can_tell_of_decline()
-
-  if @renewal.standing() != :unknown or @renewal.outages.is_down(today) { return }
-  outcome = @ledger.look_up(@subscriber, today, @renewal.outages)
-  reply = hear(edit @renewal, outcome, @policy, @subscriber.payday(), today)
-  note(edit @journal, today, :looked_up(reply))
-}
-
-fn Recovery.charge_if_due(edit self, today: Day) {
-  proved require @is_running(today) and @is_before_the_mail() and @can_tell_of_decline()
-  proved require @renewal.standing() != :unknown or today < last_lookup
-  claim @is_done_for_today() and @can_tell_of_decline()
-
-  occasion = schedule.charge_due(@renewal, @policy, @subscriber.payday(), today) else return
-
-  // Every earlier try was declined, so the schedule has counted them all.
-  prove schedule.declines_heard(@renewal) == tries_used(@ledger.charges)
-  prove @renewal.card > 0 or tries_used(@ledger.charges) <= @policy.retries
-
-  // So no money has been taken yet.
-  prove payments(@ledger.charges) == 0
-
-  // All the grace that's been used was used before today, which tells how much a retry finds left.
-  prove @renewal.grace_spent.count(it => it < today) == @renewal.grace_spent.size
-
-  @renewal.begin_charge(today)
-  outcome = @ledger.charge(@subscriber, @renewal.card, today, @renewal.outages)
-  reply = hear(edit @renewal, outcome, @policy, @subscriber.payday(), today)
-  note(edit @journal, today, :charged(occasion, reply))
-}
-
-// Books the outcome of the latest charge, and works out what follows from it. This can't take the
-// whole Recovery, whose claims don't hold again until the reply has been noted.
-fn hear(
-  edit renewal: Renewal,
-  outcome: Outcome?,
-  policy: Policy,
-  payday: Day,
-  today: Day,
-) -> Reply {
-  proved require renewal.standing() == :unknown
-
-  grace_before = renewal.grace_allowed
-  if outcome is some(known) { renewal.record_answer(today, known) }
-  :past_due(decline) = renewal.standing() else return Reply { outcome }
-
-  // There's nothing to wait for if grace runs out tonight.
-  wait = if renewal.is_last_day_of_grace(today) {
-    none
-  } else {
-    schedule.wait_after(decline, renewal, policy, payday, today)
-  }
-
-  Reply { outcome, wait, has_stretched_grace: renewal.grace_allowed > grace_before }
-}
-
-fn Recovery.give_notice_if_due(edit self, today: Day) {
-  proved require @is_running(today) and @is_before_the_mail()
-  claim @notice is not none or not schedule.is_time_for_notice(@renewal, @policy, today)
-
-  if @notice is not none { return }
-  notice = schedule.notice_due(@renewal, @policy, today) else return
-  @notice = notice
-  note(edit @journal, today, :gave_notice(notice.named_day))
-}
-
-fn Recovery.remind_if_due(edit self, today: Day) {
-  proved require @is_running(today)
-
-  if @notice is not none { return }
-  if not schedule.is_reminder_due(@renewal, @policy, @reminders, today) { return }
-  @reminders.push(today)
-  note(edit @journal, today, :reminded(@reminders.size))
-}
-
-fn Recovery.close_day(edit self, today: Day) {
-  proved require @is_running(today)
-  proved require @is_done_for_today() and @can_tell_of_decline()
-  proved require @notice is not none or not schedule.is_time_for_notice(@renewal, @policy, today)
-  claim if @renewal.is_settled() { @is_finished() } else { @is_running(today + 1) }
-
-  @renewal.close_day(today)
-  @stages.push(stage_for(@renewal.standing(), @renewal.paid_on() != @subscriber.renews_on))
-  if @renewal.outages.is_down(today) { note(edit @journal, today, :paused) }
-  if @renewal.standing() == :canceled { note(edit @journal, today, :canceled) }
 }
