@@ -79,7 +79,9 @@ pub spec fn has_one_day_left(renewal: Renewal, day: Day) -> Bool {
   has_begun and renewal.grace_spent.count(it => it < day) == renewal.grace_allowed - 1
 }
 
-pub spec fn is_kept_without_outage(who: Subscriber, policy: Policy) -> Bool {
+// Only claims call this. It's a plain function because one of them counts with it, and a spec
+// function would then need `follow` to be proved never to panic.
+pub fn is_kept_without_outage(who: Subscriber, policy: Policy) -> Bool {
   follow(who, policy, Outages {}).renewal.standing() == :paid
 }
 
