@@ -40,16 +40,17 @@ pub type Renewal {
   pub readonly grace_spent: List<Day> = [],
   pub readonly canceled_on: Day? = none,
 }
-  // A charge is only ever followed by another once it's known to have failed, and never by one on
-  // the same card if it was declined for good.
+  // No blind retry, and No dead card. A charge is only ever followed by another once it's known to
+  // have failed, and never by one on the same card if it was declined for good.
   claim every later in 0..@attempts.size {
     every earlier in 0..later { may_follow(@attempts[earlier], @attempts[later].card) }
   }
   claim every attempt in @attempts { attempt.card <= @card }
-  // No day of an outage is counted against the grace period, and no other day is counted twice.
+  // Paused grace. No day of an outage is counted against it, and no other day is counted twice.
   claim every day in @grace_spent { not @outages.is_down(day) }
   claim every i in 1..@grace_spent.size { @grace_spent[i - 1] < @grace_spent[i] }
-  // Grace only runs after the console has been told of a decline.
+  // Full grace. It only runs after the console has been told of a decline, and nobody is canceled
+  // with any left.
   claim every day in @grace_spent { @first_declined_on is some(start) and start < day }
   claim if @first_declined_on is some(start) {
     any attempt in @attempts { was_declined_on(attempt, start) }
@@ -59,14 +60,14 @@ pub type Renewal {
       @first_declined_on is not none
     }
   }
-  // Nobody is canceled with grace left, or while a charge may have taken their money.
   claim if @canceled_on is some(end) {
     @grace_spent.size >= @grace_allowed and every day in @grace_spent { day <= end }
   }
+  // No wrongful cancellation, while a charge may have taken their money.
   claim if @canceled_on is not none {
     every attempt in @attempts { has_failed(attempt) }
   }
-  // Nor does anybody get more grace than they're given.
+  // Nobody gets more grace than they're given.
   claim @grace_allowed >= 1
   claim @grace_spent.size <= @grace_allowed
   claim @grace_spent.size < @grace_allowed or @canceled_on is not none

@@ -107,8 +107,8 @@ pub fn charge_due(renewal: Renewal, policy: Policy, payday: Day, today: Day) -> 
   spec is_held = renewal.outages.is_down(today) and renewal.outages.is_down(today - 1)
   claim result is none or renewal.may_charge()
 
-  // A first charge, a resend and a new card wait only for an outage, whatever retries are left and
-  // whatever the day of the week.
+  // No needless wait. A first charge, a resend and a new card wait only for an outage, whatever
+  // retries are left and whatever the day of the week.
   claim (result is not none)
     == (not is_held and match renewal.standing() {
       :due => true

@@ -9,6 +9,51 @@ spec fn Recovery.is_running(self, today: Day) -> Bool {
   today == @today() and @renewal.canceled_on is none and not is_paid_by(@ledger.charges, today - 1)
 }
 
+// The console's books agree with the processor's, so Renewal's rules hold for the real charges.
+spec fn Recovery.books_agree(self) -> Bool {
+  @ledger.charges.size == @renewal.attempts.size
+    and every i in 0..@ledger.charges.size { agrees(@renewal.attempts[i], @ledger.charges[i]) }
+}
+
+// Nothing is dated in the future, and a cancellation is dated by the last day that was run.
+spec fn Recovery.dates_are_sound(self) -> Bool {
+  are_charges_past = every charge in @ledger.charges {
+    @subscriber.renews_on <= charge.day <= (charge.told_on else charge.day) <= @today()
+  }
+
+  are_charges_past
+    and (every day in @renewal.grace_spent { day < @today() })
+    and (every day in @reminders { day <= @today() })
+    and (@renewal.canceled_on is none or @renewal.canceled_on == @today() - 1)
+}
+
+// A card that works is never declined, and just those who are short of funds are declined for that.
+// A new card only comes after a decline.
+spec fn Recovery.declines_fit_trouble(self) -> Bool {
+  trouble = @subscriber.luck.trouble
+  is_each_earned = every charge in @ledger.charges {
+    if charge.outcome is :declined(reason) {
+      charge.card == 0
+        and trouble != :no_trouble
+        and (reason == :short_of_funds) == (trouble is :short_of_funds(_))
+    }
+  }
+
+  is_each_earned and (@renewal.card == 0 or @renewal.first_declined_on is not none)
+}
+
+spec fn Recovery.is_stretch_as_set(self) -> Bool {
+  @renewal.stretch == @policy.stretch_for(@subscriber.days_to_payday)
+}
+
+// This is why a saved retry is there for the last day. Neither it nor its resend goes any sooner.
+spec fn Recovery.is_saved_retry_on_course(self) -> Bool {
+  latest = @ledger.charges.last() else return true
+  if not @is_saving_a_retry() or latest.card > 0 { return true }
+  tries = tries_used(@ledger.charges) + if latest.outcome == :not_received { 1 } else { 0 }
+  tries <= @policy.retries or has_one_day_left(@renewal, latest.day)
+}
+
 // This is why a renewal has to settle. No charge is held or times out after July 1, the first
 // decline is heard by July 3, and each day after that uses up grace.
 spec fn Recovery.is_on_course(self) -> Bool {
