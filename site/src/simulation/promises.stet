@@ -1,4 +1,4 @@
-// The words that Recovery's claims use. They read the processor's ledger, and never run.
+// The words that the claims about a Recovery use. They read the processor's ledger, and never run.
 import ../billing/calendar { Day }
 import ../billing/outages { Outages }
 import ../billing/policy { Policy }
