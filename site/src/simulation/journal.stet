@@ -19,4 +19,6 @@ pub type Event =
 // it didn't report.
 pub data Reply { outcome: Outcome?, wait: Wait? = none, has_stretched_grace: Bool = false }
 
-pub fn note(edit journal: List<Entry>, day: Day, event: Event) { journal.push(Entry { day, event }) }
+pub fn note(edit journal: List<Entry>, day: Day, event: Event) {
+  journal.push(Entry { day, event })
+}

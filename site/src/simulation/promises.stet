@@ -145,8 +145,9 @@ pub spec fn charge_noted(entry: Entry) -> [Day] {
 
 pub spec fn answer_noted(entry: Entry) -> [Answer] {
   match entry.event {
-    :charged(_, reply) | :looked_up(reply) if reply.outcome is some(outcome) =>
-      [Answer { day: entry.day, outcome }]
+    :charged(_, reply) | :looked_up(reply) if reply.outcome is some(outcome) => [
+      Answer { day: entry.day, outcome },
+    ]
     else => []
   }
 }
